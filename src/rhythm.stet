@@ -1,0 +1,58 @@
+// Hammer strokes, the phrases that they make, and how both are written down.
+
+// The first three are the strokes that a smith means to play. The rest begin as fumbles.
+pub table Stroke | mark: Char | is_odd: Bool {
+  heavy          | 'O'        | false
+  light          | 'o'        | false
+  rest           | '.'        | false
+  ring           | '!'        | true
+  bounce         | ':'        | true
+  sneeze         | '*'        | true
+  drop           | 'v'        | true
+  skid           | '~'        | true
+  backward       | '?'        | true
+  thumb          | '^'        | true
+  daydream       | '&'        | true
+}
+
+pub type Phrase = List<Stroke> where it.any(stroke => stroke != :rest)
+
+pub type Unplayable = no_blow | unknown_mark(Char)
+
+pub fn Unplayable.message(self) -> Text {
+  problem = match self {
+    :no_blow => "a rhythm needs at least one blow"
+    :unknown_mark(mark) if mark.is_unsafe_to_print() => "that isn't a rhythm"
+    :unknown_mark(mark) => "'{mark}' isn't a stroke"
+  }
+
+  "{problem}: write O for heavy, o for light and . for a rest"
+}
+
+// Drummers write X, x and -, so those are understood too.
+fn stroke_marked(mark: Char) -> Stroke? {
+  match mark {
+    'X' => :heavy
+    'x' => :light
+    '-' => :rest
+    else => Stroke.all.first_where(stroke => stroke.mark == mark)
+  }
+}
+
+// Spaces and bar lines are only there for the reader.
+pub fn parse(text: Str) -> Phrase {
+  var strokes = List<Stroke>()
+  for mark in text.chars {
+    if mark.is_space() or mark == '|' { continue }
+    strokes.push(stroke_marked(mark) else fail Unplayable.unknown_mark(mark))
+  }
+
+  Phrase.of(strokes) else fail Unplayable.no_blow
+}
+
+pub fn written(strokes: [Stroke]) -> Text { strokes.map(stroke => "{stroke.mark}").join(" ") }
+
+// The smith's own phrase, for when nobody supplies one.
+pub fn heirloom() -> Phrase {
+  [:heavy, :light, :light, :heavy, :rest, :heavy, :light, :rest, :heavy]
+}
