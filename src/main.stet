@@ -1,6 +1,9 @@
 import cli
 import io
 import system
+import terminal
+import ./canvas
+import ./plant
 import ./rhythm
 
 // An old smith and her apprentice trade hammer rhythms that grow into iron flowers.
@@ -20,6 +23,14 @@ fn main() -> u8 {
     }
   }
 
+  grown = plant.grow(first)
+  var picture = canvas.Canvas(2 * plant.spread + 1, grown.height())
+  grown.draw(
+    edit picture,
+    canvas.Point { x: plant.spread, y: grown.height() - 1 },
+    grown.tempered(),
+  )
+  for line in picture.lines(terminal.palette(:output)) { Console.print(line) }
   Console.print(rhythm.written(first))
   0
 }

@@ -1,0 +1,100 @@
+// A grid of colored characters, which is printed as whole lines.
+import colors
+import extra/tui
+
+// `number` is one of the terminal's 256 indexed colors.
+pub table Ink | number: u8 | is_bold: Bool {
+  white_hot   | 231        | true
+  yellow_hot  | 227        | true
+  orange_hot  | 208        | true
+  red_hot     | 160        | false
+  ember       | 166        | false
+  verdigris   | 78         | false
+  blued       | 74         | false
+  gold        | 220        | true
+  rose        | 211        | true
+  violet      | 141        | true
+  sky         | 117        | true
+  coral       | 209        | true
+  mint        | 121        | true
+  paper       | 223        | false
+  brass       | 179        | false
+  leather     | 137        | false
+  silver      | 252        | false
+  iron        | 246        | false
+  ash         | 241        | false
+}
+
+// The packet brings its own dark ground, so that the iron glows on a light terminal too.
+const soot: u8 = 233
+
+fn Ink.style(self) -> tui.Style {
+  tui.Style { color: :numbered(@number), background: :numbered(soot), bold: @is_bold }
+}
+
+pub data Point { x: Int, y: Int }
+
+pub fn Point.moved(self, right: Int, down: Int) -> Point { Point { x: @x + right, y: @y + down } }
+
+pub table Side | sign: Int {
+  left         | -1
+  right        | 1
+}
+
+data Cell { glyph: Char, ink: Ink }
+
+pub type Canvas { rows: List<List<Cell>> }
+
+pub fn Canvas.new(width: Size, height: Size) -> Canvas {
+  Canvas { rows: List.filled(height, List.filled(width, Cell { glyph: ' ', ink: :paper })) }
+}
+
+// Writes one line from left to right. Its spaces cover what was there.
+pub fn Canvas.write(edit self, start: Point, text: Str, ink: Ink) {
+  for offset, glyph in text.char_list() { @rows[start.y][start.x + offset] = Cell { glyph, ink } }
+}
+
+// Draws a picture whose last row begins at `foot` and runs toward `side`. Pictures are written as
+// they look on the right, and mirrored for the left. Their spaces are transparent.
+pub fn Canvas.stamp(edit self, foot: Point, side: Side, picture: [Text], ink: Ink) {
+  for row, line in picture {
+    for column, glyph in line.char_list() {
+      if glyph == ' ' { continue }
+      at = foot.moved(side.sign * column, row + 1 - picture.size)
+      @rows[at.y][at.x] = Cell { glyph: if side == :left { mirrored(glyph) } else { glyph }, ink }
+    }
+  }
+}
+
+// Changes one cell's glyph and keeps its ink.
+pub fn Canvas.reshape(edit self, at: Point, change: fn(Char) -> Char) {
+  edit cell = @rows[at.y][at.x]
+  cell.glyph = change(cell.glyph)
+}
+
+// Each glyph is next to its mirror image.
+const mirror_pairs: List<Char> = `()<>/\╭╮╰╯◢◣◤◥▟▙▜▛▗▖▝▘▐▌┠┨╔╗╚╝`.char_list()
+
+fn mirrored(glyph: Char) -> Char {
+  at = mirror_pairs.find(glyph) else return glyph
+  mirror_pairs[at ^ 1]
+}
+
+pub fn Canvas.lines(self, palette: colors.ColorSupport) -> List<Text> {
+  @rows.map(row => tui.format_runs(runs(row), palette))
+}
+
+// A space looks the same in every ink, so it joins the run before it.
+fn runs(row: [Cell]) -> List<tui.Run> {
+  var found = List<tui.Run>(), ink: Ink? = none
+  for cell in row {
+    if ink is none or (cell.glyph != ' ' and ink != cell.ink) {
+      ink = cell.ink
+      found.push(tui.Run { text: "", style: cell.ink.style() })
+    }
+
+    found[found.size - 1].text.push_char(cell.glyph)
+  }
+
+  found
+}
