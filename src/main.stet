@@ -30,6 +30,11 @@ fn main() -> u8 {
     canvas.Point { x: plant.spread, y: grown.height() - 1 },
     grown.tempered(),
   )
+  grown.flower.draw(edit picture, canvas.Point {
+    x: plant.spread,
+    y: grown.height() - 1 - grown.top,
+  })
+
   for line in picture.lines(terminal.palette(:output)) { Console.print(line) }
   Console.print(rhythm.written(first))
   0

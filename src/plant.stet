@@ -1,5 +1,6 @@
 // The botany: each beat of a phrase grows one part of a plant.
 import ./canvas { Canvas, Ink, Point, Side }
+import ./flower { Flower }
 import ./rhythm { Phrase, Stroke }
 
 // Heights are in rows above the anvil's face. A joint has a branch on each side, and `reach` is how
@@ -9,7 +10,7 @@ pub type Form = stem(length: Int) | shoot(side: Side, reach: Int)
 pub data Part { stroke: Stroke, form: Form, joint: Int }
 
 // `top` is the height of the last joint.
-pub data Plant { parts: List<Part>, top: Int }
+pub data Plant { parts: List<Part>, top: Int, flower: Flower }
 
 pub const shoots_per_joint = 6
 const shoot_width = 5
@@ -49,7 +50,7 @@ pub fn grow(phrase: Phrase) -> Plant uses nothing {
     shoots += 1
   }
 
-  Plant { parts, top: joint }
+  Plant { parts, top: joint, flower: flower.of(phrase) }
 }
 
 fn opposite(side: Side) -> Side {
@@ -123,7 +124,7 @@ table forked(stalk: Char, side: Side) -> Char {
   _          | _      => '┼'
 }
 
-// The rows that the plant needs, from the anvil's face to its highest shoot.
-pub fn Plant.height(self) -> Int { @top + shoots_per_joint / 2 + 1 }
+// The rows that the plant needs, from the anvil's face to the top of its flower.
+pub fn Plant.height(self) -> Int { @top + flower.height + 1 }
 
 pub fn Plant.tempered(self) -> List<Ink?> { @parts.map(part => some(temper(part.stroke))) }
