@@ -3,6 +3,7 @@ import io
 import system
 import terminal
 import ./canvas
+import ./life
 import ./plant
 import ./rhythm
 
@@ -23,19 +24,20 @@ fn main() -> u8 {
     }
   }
 
-  grown = plant.grow(first)
-  var picture = canvas.Canvas(2 * plant.spread + 1, grown.height())
-  grown.draw(
-    edit picture,
-    canvas.Point { x: plant.spread, y: grown.height() - 1 },
-    grown.tempered(),
-  )
-  grown.flower.draw(edit picture, canvas.Point {
-    x: plant.spread,
-    y: grown.height() - 1 - grown.top,
-  })
+  for spring in life.lifetime(first) {
+    Console.print("Spring {spring.chapter.year}")
+    print_plant(spring.saved())
+  }
 
-  for line in picture.lines(terminal.palette(:output)) { Console.print(line) }
-  Console.print(rhythm.written(first))
   0
+}
+
+fn print_plant(phrase: rhythm.Phrase) {
+  grown = plant.grow(phrase)
+  var picture = canvas.Canvas(2 * plant.spread + 1, grown.height())
+  root = canvas.Point { x: plant.spread, y: grown.height() - 1 }
+  grown.draw(edit picture, root, grown.tempered())
+  grown.flower.draw(edit picture, root.moved(0, -grown.top))
+  for line in picture.lines(terminal.palette(:output)) { Console.print(line) }
+  Console.print(rhythm.written(phrase))
 }

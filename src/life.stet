@@ -1,0 +1,101 @@
+// A lifetime of springs: what is played in each, what is fumbled, and what is handed on.
+import fnv
+import random
+import ./plant
+import ./rhythm { Phrase, Stroke }
+
+// What comes of the apprentice's answer: it's right, or it has a fumble that is dropped or kept.
+pub type Outcome = faultless | dropped | kept
+
+// Everyone's life has these chapters. The first rhythm decides which mistakes are made, and where.
+pub table Chapter | year: Int | outcome: Outcome {
+  arrival         | 1         | :kept
+  showing_off     | 2         | :dropped
+  growth_spurt    | 3         | :kept
+  first_true      | 4         | :faultless
+  stubble         | 9         | :kept
+  quarrel         | 10        | :dropped
+  first_miss      | 17        | :kept
+  spectacles      | 18        | :faultless
+  gift            | 24        | :kept
+  sitting_down    | 25        | :faultless
+  last_together   | 30        | :faultless
+  newcomer        | 31        | :kept
+}
+
+// An odd stroke, which slips in before beat `at` of the phrase.
+pub data Fumble { at: Size, stroke: Stroke } where stroke.is_odd
+
+pub data Mistake { stroke: Stroke, year: Int }
+
+// `inherited` lists the mistakes that have become part of the call, oldest first.
+pub data Spring { chapter: Chapter, call: Phrase, fumble: Fumble?, inherited: List<Mistake> }
+  where if fumble is some(slip) { slip.at <= call.size }
+
+pub fn Spring.answer(self) -> Phrase {
+  slip = @fumble else return @call
+  @call[..slip.at] + [slip.stroke] + @call[slip.at..]
+}
+
+// The phrase that is saved as seed for the next spring.
+pub fn Spring.saved(self) -> Phrase {
+  if @chapter.outcome == :kept { @answer() } else { @call }
+}
+
+pub fn Spring.kept_mistake(self) -> Mistake? {
+  slip = try @fumble
+  if @chapter.outcome == :kept {
+    Mistake { stroke: slip.stroke, year: @chapter.year }
+  } else {
+    none
+  }
+}
+
+pub fn lifetime(first: Phrase) -> List<Spring> uses nothing {
+  // The first spring plays the first rhythm, and each later one plays what the last one saved.
+  claim result.size == Chapter.all.size and result[0].call == first
+  claim every later in 1..result.size { result[later].call == result[later - 1].saved() }
+
+  var rng = random.new(fnv.hash_64(rhythm.written(first).bytes))
+  var unmade = Stroke.all.filter(stroke => stroke.is_odd)
+  rng.shuffle(edit unmade)
+
+  var springs = List<Spring>(), call = first, inherited = List<Mistake>()
+  for chapter in Chapter.all {
+    var fumble: Fumble? = none
+    if chapter.outcome != :faultless {
+      stroke = unmade.pop() else panic("there is an odd stroke for every fumble")
+      fumble = Fumble { at: place_for_fumble(call, edit rng), stroke }
+    }
+
+    spring = Spring { chapter, call: copy call, fumble, inherited: copy inherited }
+    call = spring.saved()
+    if spring.kept_mistake() is some(mistake) { inherited.push(mistake) }
+    springs.push(spring)
+  }
+
+  springs
+}
+
+data Opening { at: Size, shoots: Int }
+
+// A fumble comes last among a joint's shoots, so that nothing that grew before has to move. For
+// the same reason, a joint that's bare or full can only take one at the top of the plant. The
+// shortest branches are filled first.
+fn place_for_fumble(call: [Stroke], edit rng: random.Rng) -> Size {
+  var openings = List<Opening>(), shoots = 0
+  for at, stroke in call {
+    if stroke != :heavy {
+      shoots += 1
+      continue
+    }
+
+    if 0 < shoots < plant.shoots_per_joint { openings.push(Opening { at, shoots }) }
+    shoots = 0
+  }
+
+  openings.push(Opening { at: call.size, shoots })
+  rng.shuffle(edit openings)
+  best = openings.min_by(opening => opening.shoots / 2) else panic("the end is always an opening")
+  best.at
+}
