@@ -54,6 +54,10 @@ pub fn Canvas.write(edit self, start: Point, text: Str, ink: Ink) {
   for offset, glyph in text.char_list() { @rows[start.y][start.x + offset] = Cell { glyph, ink } }
 }
 
+pub fn Canvas.write_centered(edit self, center: Point, text: Str, ink: Ink) {
+  @write(center.moved(-(text.char_count() / 2), 0), text, ink)
+}
+
 // Draws a picture whose last row begins at `foot` and runs toward `side`. Pictures are written as
 // they look on the right, and mirrored for the left. Their spaces are transparent.
 pub fn Canvas.stamp(edit self, foot: Point, side: Side, picture: [Text], ink: Ink) {

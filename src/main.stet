@@ -2,8 +2,8 @@ import cli
 import io
 import system
 import terminal
-import ./canvas
 import ./life
+import ./packet
 import ./plant
 import ./rhythm
 
@@ -24,20 +24,14 @@ fn main() -> u8 {
     }
   }
 
-  for spring in life.lifetime(first) {
-    Console.print("Spring {spring.chapter.year}")
-    print_plant(spring.saved())
+  for each_packet in packet.packets(life.lifetime(first)) {
+    var picture = each_packet.blank()
+    grown = plant.grow(each_packet.spring.saved())
+    grown.draw(edit picture, each_packet.root(), grown.tempered())
+    grown.flower.draw(edit picture, each_packet.root().moved(0, -grown.top))
+    for line in picture.lines(terminal.palette(:output)) { Console.print(line) }
+    Console.print(rhythm.written(each_packet.spring.saved()))
   }
 
   0
-}
-
-fn print_plant(phrase: rhythm.Phrase) {
-  grown = plant.grow(phrase)
-  var picture = canvas.Canvas(2 * plant.spread + 1, grown.height())
-  root = canvas.Point { x: plant.spread, y: grown.height() - 1 }
-  grown.draw(edit picture, root, grown.tempered())
-  grown.flower.draw(edit picture, root.moved(0, -grown.top))
-  for line in picture.lines(terminal.palette(:output)) { Console.print(line) }
-  Console.print(rhythm.written(phrase))
 }

@@ -1,0 +1,99 @@
+// What the seedsman prints on a packet: the variety's name, and how to sow it.
+import fnv
+import ./life { Chapter, Mistake }
+import ./rhythm { Phrase, Stroke }
+
+pub data Variety { name: Text, latin: Text }
+
+// A variety is named for its newest mistake.
+pub fn variety(phrase: Phrase, newest: Mistake?) -> Variety {
+  (epithet, names) = if newest is some(mistake) { names_after(mistake.stroke) } else { wild_names }
+  Variety { name: "'{pick(names, phrase)}'", latin: "Incudia {epithet}" }
+}
+
+// The wording differs from one phrase to another, and never from one run to another.
+fn pick(choices: [Text], phrase: Phrase) -> Text {
+  choices[Int(fnv.hash_64(rhythm.written(phrase).bytes) >> 40) % choices.size]
+}
+
+const wild_names: (Text, List<Text>) =
+  ("vulgaris", ["Maud's Old Plain", "Early Cinder", "Common Clinker", "Forge Wonder"])
+
+table names_after(stroke: Stroke) -> (Text, List<Text>) {
+  :ring     => ("sonans", ["Wrong-End Bell", "Wake-the-Village"])
+  :bounce   => ("geminata", ["Twice Shy", "Hiccup Cherry"])
+  :sneeze   => ("sternutans", ["Bless You", "Sootsneeze"])
+  :drop     => ("cadens", ["Butterfingers", "Lucky Toe"])
+  :skid     => ("lubrica", ["Slippery Herring", "One That Got Away"])
+  :backward => ("inversa", ["Backdoor Key", "Other End, Tam"])
+  :thumb    => ("dolorosa", ["Tam's Black Thumb", "Language, Tam"])
+  :daydream => ("somnians", ["Baker's Daughter", "Miles Away"])
+  else      => wild_names
+}
+
+pub table growth(stroke: Stroke) -> Str {
+  :heavy    => "stem"
+  :light    => "leaf"
+  :rest     => "tendril"
+  :ring     => "bell"
+  :bounce   => "cherries"
+  :sneeze   => "burr"
+  :drop     => "horseshoe"
+  :skid     => "herring"
+  :backward => "key"
+  :thumb    => "thorns"
+  :daydream => "heart"
+}
+
+pub fn advice(chapter: Chapter, phrase: Phrase) -> Text { pick(advice_for(chapter), phrase) }
+
+table advice_for(chapter: Chapter) -> List<Text> {
+  :arrival       => [
+    "Arrives small, in someone else's boots. Set near a fire and feed often. Do not expect thanks.",
+    "Seedlings may turn up on the step unasked. Bring indoors for one night only. Repeat nightly.",
+  ]
+  :showing_off   => [
+    "Bolts if praised. Pinch back firmly, then leave a bun where it will be found.",
+    "Having flowered once by accident, will try it on purpose. Thin with a look.",
+  ]
+  :growth_spurt  => [
+    "Shoots up overnight, mostly elbows. Allow more room than seems fair. Move the crockery.",
+    "Leggy in its third year. Let down the apron, and pretend it was always that long.",
+  ]
+  :first_true    => [
+    "Comes true in the fourth year. Say nothing. Tell the whole market on Saturday.",
+    "Has taken root. The grower may find something in her eye. This is smoke.",
+  ]
+  :stubble       => [
+    "A light fuzz on the lower parts is not mildew. It is kindest not to mention it.",
+    "Old enough to plant out in town. If it will not go, do not ask why. Buy a second chair.",
+  ]
+  :quarrel       => [
+    "Two strong roots in one pot will knock. Expect a frost until Thursday. Water both with tea.",
+    "Resents staking, and says so. Loosen the ties. It leans the same way regardless.",
+  ]
+  :first_miss    => [
+    "Gaps may appear in an old row. Sow into them quietly. There is no need to tell the row.",
+    "The parent plant may skip a beat in cold springs. Stand a little closer than before.",
+  ]
+  :spectacles    => [
+    "Best grown in pairs, one holding up the other. From the lane, nobody can tell which.",
+    "Old stock needs more light. Move the lamp, and say that it is for you.",
+  ]
+  :gift          => [
+    "Too well grown to slip by chance. Will still do it, if someone needs a thing to correct.",
+    "Keep back a few mistakes for lean years. They are the part she always liked.",
+  ]
+  :sitting_down  => [
+    "Prefers a low seat in a warm corner. Do the lifting early, before it is awake to object.",
+    "Shelter from the north. If it asks who did the work, say that it did. This is true.",
+  ]
+  :last_together => [
+    "One seed is enough, if someone knows the rest. Sit with it until the light goes.",
+    "Flowers late, and once. Leave the other jobs. They will keep, and this will not.",
+  ]
+  :newcomer      => [
+    "Sow exactly as shown, mistakes and all. Arrives small, in someone else's boots. Set near a fire.",
+    "Perennial. Dies back, and comes up in other hands. Do not weed out the mistakes.",
+  ]
+}

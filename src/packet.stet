@@ -1,0 +1,120 @@
+// The printed parts of a seed packet: its border, its label and its sowing advice.
+import unicode/wrapping
+import ./canvas { Canvas, Ink, Point, Side }
+import ./catalog { Variety }
+import ./flower
+import ./life { Spring }
+import ./plant
+import ./rhythm { Stroke }
+
+// An ordinary packet fits a window of 80 by 24, with a line left for the cursor.
+pub const width = 79
+const least_sky = 14
+const middle = width / 2
+const margin = 4
+const panel_width = 19
+const anvil_height = 3
+
+// `sky` is the rows between the border and the anvil.
+pub type Packet {
+  pub readonly spring: Spring,
+  pub readonly variety: Variety,
+  parent: Variety?,
+  sky: Int,
+}
+
+// A tall plant gets a taller packet.
+pub fn packets(springs: [Spring]) -> List<Packet> {
+  var made = List<Packet>(), parent: Variety? = none
+  for spring in springs {
+    variety = catalog.variety(spring.call, spring.inherited.last())
+    if made.last() is some(last) and last.variety != variety { parent = last.variety }
+    sky = max(least_sky, plant.grow(spring.answer()).height())
+    made.push(Packet { spring, variety, parent: copy parent, sky })
+  }
+
+  made
+}
+
+pub fn Packet.root(self) -> Point { Point { x: middle, y: @sky } }
+
+// The last row above the ground, under the middle of the anvil.
+pub fn Packet.floor(self) -> Point { @root().moved(0, anvil_height) }
+
+pub fn Packet.height(self) -> Int { @floor().y + 3 }
+
+// Returns the packet with nothing yet happening on it.
+pub fn Packet.blank(self) -> Canvas {
+  var canvas = Canvas(width, @height())
+  @draw_border(edit canvas)
+  @draw_label(edit canvas)
+
+  heading = Point { x: width - margin - panel_width, y: 2 }
+  canvas.write(heading, "HOW TO SOW", :brass)
+  for row, line in wrapped(catalog.advice(@spring.chapter, @spring.call)) {
+    canvas.write(heading.moved(0, 1 + row), line, :paper)
+  }
+
+  canvas
+}
+
+fn wrapped(text: Str) -> List<Text> {
+  wrapping.at_spaces(text, F64(panel_width), word => F64(word.char_count()))
+}
+
+fn Packet.draw_label(self, edit canvas: Canvas) {
+  top = Point { x: margin, y: 2 }
+  canvas.write(top, @variety.name, flower.of(@spring.call).ink)
+  canvas.write(top.moved(0, 1), @variety.latin, :iron)
+  parent = @parent else {
+    canvas.write(top.moved(0, 2), "an heirloom strain", :leather)
+    return
+  }
+
+  canvas.write(top.moved(0, 2), "a sport of", :leather)
+  canvas.write(top.moved(0, 3), parent.name, :leather)
+  for row, mistake in @spring.inherited {
+    stroke = mistake.stroke
+    at = top.moved(0, 5 + row)
+    canvas.write(at, "{stroke.mark} {catalog.growth(stroke)}", plant.temper(stroke))
+    canvas.write(at.moved(12, 0), "yr {mistake.year}", :ash)
+  }
+}
+
+fn Packet.draw_border(self, edit canvas: Canvas) {
+  jewel = flower.of(@spring.call).ink
+  bottom = @height() - 1
+  ground = @floor().y + 1
+  canvas.write(Point { x: 2, y: ground }, "▀".repeat(width - 4), :leather)
+
+  for side in Side.all {
+    // `edge` is the outermost column, and the patterns run inward from it.
+    edge = middle - side.sign * middle
+    for y in 1..bottom {
+      canvas.stamp(Point { x: edge, y }, side, ["║"], :brass)
+      canvas.stamp(
+        Point { x: edge + side.sign, y },
+        side,
+        [if y % 2 == 0 { "(" } else { ")" }],
+        :leather,
+      )
+    }
+
+    for (y, corner) in [(0, "╔"), (bottom, "╚")] {
+      canvas.stamp(Point { x: edge, y }, side, [corner + "═".repeat(middle)], :brass)
+      for inset in 1..middle by 6 {
+        canvas.stamp(Point { x: edge + side.sign * inset, y }, side, ["<❖>"], jewel)
+      }
+    }
+  }
+
+  plain = Stroke.all.filter(stroke => not stroke.is_odd)
+  key = plain.map(stroke => "{stroke.mark} {catalog.growth(stroke)}").join("     ")
+  draw_cartouche(edit canvas, 0, "SEEDS FROM THE ANVIL · SPRING {@spring.chapter.year}", :gold)
+  draw_cartouche(edit canvas, bottom, key, :paper)
+}
+
+fn draw_cartouche(edit canvas: Canvas, y: Int, text: Str, ink: Ink) {
+  canvas.write_centered(Point { x: middle, y }, "╡{" ".repeat(39)}╞", :brass)
+  canvas.write_centered(Point { x: middle, y }, text, ink)
+}
