@@ -1,5 +1,4 @@
 // What the seedsman prints on a packet: the variety's name, and how to sow it.
-import fnv
 import ./life { Chapter, Mistake }
 import ./rhythm { Phrase, Stroke }
 
@@ -12,9 +11,7 @@ pub fn variety(phrase: Phrase, newest: Mistake?) -> Variety {
 }
 
 // The wording differs from one phrase to another, and never from one run to another.
-fn pick(choices: [Text], phrase: Phrase) -> Text {
-  choices[Int(fnv.hash_64(rhythm.written(phrase).bytes) >> 40) % choices.size]
-}
+fn pick(choices: [Text], phrase: Phrase) -> Text { choices[rhythm.seed(phrase) % choices.size] }
 
 const wild_names: (Text, List<Text>) =
   ("vulgaris", ["Maud's Old Plain", "Early Cinder", "Common Clinker", "Forge Wonder"])

@@ -1,6 +1,5 @@
 // The flower that crowns a plant. Its family comes from the phrase's plain strokes, which no
 // mistake changes, so it's the same all down a line. Its fullness and color come from the odd ones.
-import fnv
 import ./canvas { Canvas, Ink, Point }
 import ./rhythm { Phrase }
 
@@ -18,7 +17,7 @@ const hues: List<Ink> = [:gold, :coral, :rose, :violet, :sky, :mint]
 pub fn of(phrase: Phrase) -> Flower uses nothing {
   plain = phrase.filter(stroke => not stroke.is_odd)
   oddities = phrase.size - plain.size
-  stock = Int(fnv.hash_64(rhythm.written(plain).bytes) >> 32)
+  stock = rhythm.seed(plain)
   Flower {
     family: Family.all[stock % Family.all.size],
     fullness: fullness_with(oddities),

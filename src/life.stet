@@ -1,5 +1,4 @@
 // A lifetime of springs: what is played in each, what is fumbled, and what is handed on.
-import fnv
 import random
 import ./plant
 import ./rhythm { Phrase, Stroke }
@@ -56,7 +55,7 @@ pub fn lifetime(first: Phrase) -> List<Spring> uses nothing {
   claim result.size == Chapter.all.size and result[0].call == first
   claim every later in 1..result.size { result[later].call == result[later - 1].saved() }
 
-  var rng = random.new(fnv.hash_64(rhythm.written(first).bytes))
+  var rng = random.new(rhythm.seed(first))
   var unmade = Stroke.all.filter(stroke => stroke.is_odd)
   rng.shuffle(edit unmade)
 

@@ -29,8 +29,9 @@ fn main() -> u8 {
     grown = plant.grow(each_packet.spring.saved())
     grown.draw(edit picture, each_packet.root(), grown.tempered())
     grown.flower.draw(edit picture, each_packet.root().moved(0, -grown.top))
+    drill = each_packet.drill
+    drill.draw(edit picture, each_packet.drill_corner(), ["Maud", "Tam"], drill.beats.size)
     for line in picture.lines(terminal.palette(:output)) { Console.print(line) }
-    Console.print(rhythm.written(each_packet.spring.saved()))
   }
 
   0

@@ -4,7 +4,7 @@ import server/scenarios { CommandResult, run_command }
 fn with_tool(scene: fn()) { scenarios.run(main, autostart: false, scene) }
 
 test "the first rhythm may be given as arguments" with scenarios {
-  with_tool(() => { expect run_command("Xx .X").stdout.contains("\nO o . O ") })
+  with_tool(() => { expect run_command("Xx .X").stdout.contains("Maud O o . O ") })
 }
 
 test "a rhythm that can't be played is refused" with scenarios {

@@ -2,10 +2,12 @@
 import unicode/wrapping
 import ./canvas { Canvas, Ink, Point, Side }
 import ./catalog { Variety }
+import ./drill { Drill }
 import ./flower
 import ./life { Spring }
 import ./plant
 import ./rhythm { Stroke }
+import ./score
 
 // An ordinary packet fits a window of 80 by 24, with a line left for the cursor.
 pub const width = 79
@@ -19,6 +21,7 @@ const anvil_height = 3
 pub type Packet {
   pub readonly spring: Spring,
   pub readonly variety: Variety,
+  pub readonly drill: Drill,
   parent: Variety?,
   sky: Int,
 }
@@ -30,7 +33,7 @@ pub fn packets(springs: [Spring]) -> List<Packet> {
     variety = catalog.variety(spring.call, spring.inherited.last())
     if made.last() is some(last) and last.variety != variety { parent = last.variety }
     sky = max(least_sky, plant.grow(spring.answer()).height())
-    made.push(Packet { spring, variety, parent: copy parent, sky })
+    made.push(Packet { spring, variety, drill: Drill(score.of(spring)), parent: copy parent, sky })
   }
 
   made
@@ -41,7 +44,9 @@ pub fn Packet.root(self) -> Point { Point { x: middle, y: @sky } }
 // The last row above the ground, under the middle of the anvil.
 pub fn Packet.floor(self) -> Point { @root().moved(0, anvil_height) }
 
-pub fn Packet.height(self) -> Int { @floor().y + 3 }
+pub fn Packet.drill_corner(self) -> Point { Point { x: 3, y: @floor().y + 2 } }
+
+pub fn Packet.height(self) -> Int { @drill_corner().y + @drill.height() + 1 }
 
 // Returns the packet with nothing yet happening on it.
 pub fn Packet.blank(self) -> Canvas {

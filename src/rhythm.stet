@@ -1,4 +1,5 @@
 // Hammer strokes, the phrases that they make, and how both are written down.
+import fnv
 
 // The first three are the strokes that a smith means to play. The rest begin as fumbles.
 pub table Stroke | mark: Char | is_odd: Bool {
@@ -51,6 +52,9 @@ pub fn parse(text: Str) -> Phrase {
 }
 
 pub fn written(strokes: [Stroke]) -> Text { strokes.map(stroke => "{stroke.mark}").join(" ") }
+
+// Everything that looks like chance is drawn from this, so that a rhythm always has the same life.
+pub fn seed(strokes: [Stroke]) -> Size { Int(fnv.hash_64(written(strokes).bytes) >> 32) }
 
 // The smith's own phrase, for when nobody supplies one.
 pub fn heirloom() -> Phrase {

@@ -1,0 +1,37 @@
+import ./rhythm { Phrase }
+
+fn filled(spring: Spring) -> List<Beat> { call(spring).filter(beat => beat.player == :apprentice) }
+
+test "she misses nothing until the seventeenth spring, and more as she ages" (first: Phrase) {
+  var last_count = 0
+  for spring in life.lifetime(first) {
+    count = filled(spring).size
+    if 17 <= spring.chapter.year <= 30 {
+      expect count >= max(last_count, 1)
+    } else {
+      expect count == 0
+    }
+
+    expect filled(spring).all(beat => beat.stroke != :rest)
+    last_count = count
+  }
+}
+
+test "the last blow that she has left is his first mistake" (first: Phrase) {
+  springs = life.lifetime(first)
+  last = springs[Int(Chapter.last_together)]
+  hers = call(last).filter(beat => beat.player == :master and beat.stroke != :rest)
+  expect hers.size == 1
+  expect hers[0].stroke == springs[0].fumble?.stroke
+}
+
+test "the master plays a mistake back only when it's kept" (first: Phrase) {
+  for spring in life.lifetime(first) {
+    played_back = of(spring).filter(beat => beat.pass == :echo)
+    expect played_back.all(beat => beat.player == :master)
+    match spring.kept_mistake() {
+      some(mistake) => expect played_back.any(beat => beat.stroke == mistake.stroke)
+      none => expect played_back.is_empty()
+    }
+  }
+}
