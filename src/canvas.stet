@@ -10,6 +10,7 @@ pub table Ink | number: u8 | is_bold: Bool {
   red_hot     | 160        | false
   ember       | 166        | false
   verdigris   | 78         | false
+  moss        | 65         | false
   blued       | 74         | false
   gold        | 220        | true
   rose        | 211        | true

@@ -90,7 +90,7 @@ fn Packet.draw_border(self, edit canvas: Canvas) {
   jewel = flower.of(@spring.call).ink
   bottom = @height() - 1
   ground = @floor().y + 1
-  canvas.write(Point { x: 2, y: ground }, "▀".repeat(width - 4), :leather)
+  canvas.write(Point { x: 2, y: ground }, "▀".repeat(width - 4), :moss)
 
   for side in Side.all {
     // `edge` is the outermost column, and the patterns run inward from it.
