@@ -2,12 +2,10 @@ import cli
 import io
 import system
 import terminal
+import ./film
 import ./life
 import ./packet
-import ./plant
 import ./rhythm
-import ./score
-import ./smiths
 
 // An old smith and her apprentice trade hammer rhythms that grow into iron flowers.
 data Options {
@@ -26,21 +24,11 @@ fn main() -> u8 {
     }
   }
 
-  for each_packet in packet.packets(life.lifetime(first)) {
-    var picture = each_packet.blank()
-    chapter = each_packet.spring.chapter
-    smiths.draw(edit picture, each_packet.floor(), chapter, none, [:calm, :calm])
-    grown = plant.grow(each_packet.spring.saved())
-    grown.draw(edit picture, each_packet.root(), grown.tempered())
-    grown.flower.draw(edit picture, each_packet.root().moved(0, -grown.top))
-    drill = each_packet.drill
-    drill.draw(
-      edit picture,
-      each_packet.drill_corner(),
-      score.Player.all.map(player => smiths.name(chapter, player)),
-      drill.beats.size,
-    )
-    for line in picture.lines(terminal.palette(:output)) { Console.print(line) }
+  palette = terminal.palette(:output)
+  for shown in packet.packets(life.lifetime(first)) {
+    for frame in film.frames(shown) {
+      for line in film.draw(shown, frame).lines(palette) { Console.print(line) }
+    }
   }
 
   0

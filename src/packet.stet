@@ -16,6 +16,7 @@ const middle = width / 2
 const margin = 4
 const panel_width = 19
 const anvil_height = 3
+const advice_corner = Point { x: width - margin - panel_width, y: 2 }
 
 // `sky` is the rows between the border and the anvil.
 pub type Packet {
@@ -46,7 +47,9 @@ pub fn Packet.floor(self) -> Point { @root().moved(0, anvil_height) }
 
 pub fn Packet.drill_corner(self) -> Point { Point { x: 3, y: @floor().y + 2 } }
 
-pub fn Packet.height(self) -> Int { @drill_corner().y + @drill.height() + 1 }
+pub fn Packet.height(self) -> Int { @drill_corner().y + @drill.height() + 2 }
+
+pub fn Packet.caption_center(self) -> Point { Point { x: middle, y: @height() - 2 } }
 
 // Returns the packet with nothing yet happening on it.
 pub fn Packet.blank(self) -> Canvas {
@@ -54,13 +57,19 @@ pub fn Packet.blank(self) -> Canvas {
   @draw_border(edit canvas)
   @draw_label(edit canvas)
 
-  heading = Point { x: width - margin - panel_width, y: 2 }
-  canvas.write(heading, "HOW TO SOW", :brass)
+  canvas.write(advice_corner, "HOW TO SOW", :brass)
   for row, line in wrapped(catalog.advice(@spring.chapter, @spring.call)) {
-    canvas.write(heading.moved(0, 1 + row), line, :paper)
+    canvas.write(advice_corner.moved(0, 1 + row), line, :paper)
   }
 
   canvas
+}
+
+pub fn Packet.draw_next_variety(self, edit canvas: Canvas) {
+  mistake = @spring.kept_mistake() else return
+  seed = @spring.saved()
+  canvas.write(advice_corner.moved(0, 7), "NEXT SPRING", :brass)
+  canvas.write(advice_corner.moved(0, 8), catalog.variety(seed, mistake).name, flower.of(seed).ink)
 }
 
 fn wrapped(text: Str) -> List<Text> {

@@ -31,5 +31,5 @@ test "names and advice fit their panels" (phrase: Phrase, newest: Mistake?, chap
   expect variety.name.char_count() <= panel_width and variety.latin.char_count() <= panel_width
 
   lines = wrapped(catalog.advice(chapter, phrase))
-  expect lines.size <= 7 and lines.all(line => line.char_count() <= panel_width)
+  expect lines.size <= 6 and lines.all(line => line.char_count() <= panel_width)
 }

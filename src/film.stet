@@ -1,0 +1,163 @@
+// One spring as a run of frames: what order they come in, and what each one shows.
+import ./canvas { Canvas, Ink }
+import ./flower { Flower, Fullness }
+import ./gesture { Cue, Face, Phase }
+import ./packet { Packet }
+import ./plant
+import ./score { Beat, Player }
+import ./smiths
+import ./story
+
+pub type Frame =
+  | opening
+  | playing(beat: Int, phase: Phase)
+  | breathing  // between the call and the answer
+  | pondering  // the master looks at a fumble
+  | wilting    // a fumble that isn't wanted goes cold
+  | blooming(Fullness)
+  | finished
+
+pub fn frames(packet: Packet) -> List<Frame> {
+  spring = packet.spring
+  var made: List<Frame> = [:opening]
+  made += playing(packet, :call) + [Frame.breathing] + playing(packet, :answer)
+  match spring.chapter.outcome {
+    :faultless => {}
+    :dropped => made += [Frame.pondering, Frame.wilting]
+    :kept => made += [Frame.pondering] + playing(packet, :echo)
+  }
+
+  for fullness in Fullness.all[..=Int(flower.of(spring.saved()).fullness)] {
+    made.push(:blooming(fullness))
+  }
+
+  made + [Frame.finished]
+}
+
+fn playing(packet: Packet, pass: score.Pass) -> List<Frame> {
+  var made = List<Frame>()
+  for at, beat in packet.drill.beats {
+    if beat.pass == pass { made += [Frame.playing(at, :lift), Frame.playing(at, :land)] }
+  }
+
+  made
+}
+
+// Returns the beats that have landed by this frame, including one that lands in it.
+fn landed(packet: Packet, frame: Frame) -> [Beat] {
+  beats = packet.drill.beats[..]
+  count = match frame {
+    :opening => 0
+    :playing(beat, :lift) => beat
+    :playing(beat, :land) => beat + 1
+    :breathing => beats.count(beat => beat.pass == :call)
+    :pondering => beats.count(beat => beat.pass != :echo)
+    :wilting | :blooming(_) | :finished => beats.size
+  }
+
+  beats[..count]
+}
+
+pub fn draw(packet: Packet, frame: Frame) -> Canvas {
+  chapter = packet.spring.chapter
+  played = landed(packet, frame)
+  cue: Cue? = if frame is :playing(at, phase) {
+    Cue { beat: packet.drill.beats[at], phase }
+  } else {
+    none
+  }
+
+  var canvas = packet.blank()
+  smiths.draw(edit canvas, packet.floor(), chapter, cue, faces(packet, frame, played))
+  draw_plant(edit canvas, packet, frame, played)
+  canvas.write_centered(packet.caption_center(), caption(packet, frame, played), :paper)
+  if frame == :finished { packet.draw_next_variety(edit canvas) }
+
+  names = Player.all.map(player => smiths.name(chapter, player))
+  if frame is :playing(at, :land) and played[at].stroke != :rest {
+    packet.drill.draw(edit canvas, packet.drill_corner(), names, at)
+    packet.drill.draw_falling(edit canvas, packet.drill_corner(), at)
+  } else {
+    packet.drill.draw(edit canvas, packet.drill_corner(), names, played.size)
+  }
+
+  canvas
+}
+
+// The call raises the plant red hot, and the answer tempers it a part at a time.
+fn draw_plant(edit canvas: Canvas, packet: Packet, frame: Frame, played: [Beat]) {
+  spring = packet.spring
+  if frame is :blooming(_) | :finished {
+    grown = plant.grow(spring.saved())
+    grown.draw(edit canvas, packet.root(), grown.tempered())
+    bloom = if frame is :blooming(fullness) {
+      Flower { ..grown.flower, fullness, ink: :white_hot }
+    } else {
+      grown.flower
+    }
+
+    bloom.draw(edit canvas, packet.root().moved(0, -grown.top))
+    return
+  }
+
+  // The answer's plant is the call's with one more shoot, so it serves for both.
+  grown = plant.grow(spring.answer())
+  var inks = List<Ink?>.filled(grown.parts.size, none)
+  for order, beat in played {
+    // A blow's heat fades over the frames that follow it.
+    age = if frame is :playing(at, phase) { 2 * (at - order) + Int(phase) - 1 } else { glow.size }
+    is_past_fumble = beat.pass == :call and spring.fumble is some(slip) and beat.at >= slip.at
+    cooled = if beat.pass == :call { Ink.red_hot } else { plant.temper(beat.stroke) }
+    inks[if is_past_fumble { beat.at + 1 } else { beat.at }] = glow.get(age) else cooled
+  }
+
+  if spring.fumble is some(slip) and frame is :pondering | :wilting {
+    inks[slip.at] = if frame == :wilting { Ink.ash } else { Ink.white_hot }
+  }
+
+  grown.draw(edit canvas, packet.root(), inks)
+}
+
+const glow: List<Ink> = [:white_hot, :yellow_hot, :orange_hot]
+
+fn has_fumbled(packet: Packet, played: [Beat]) -> Bool {
+  packet.spring.fumble is some(slip)
+    and played.any(beat => beat.pass == :answer and beat.at == slip.at)
+}
+
+fn is_judged(packet: Packet, frame: Frame) -> Bool {
+  match frame {
+    :opening | :breathing | :pondering => false
+    :playing(at, _) => packet.drill.beats[at].pass == :echo
+    :wilting | :blooming(_) | :finished => true
+  }
+}
+
+// The master's, and then the apprentice's.
+fn faces(packet: Packet, frame: Frame, played: [Beat]) -> List<Face> {
+  if is_judged(packet, frame) {
+    return if packet.spring.chapter.outcome == :dropped { [:stern, :calm] } else { [:glad, :glad] }
+  }
+
+  if frame == :pondering { return [:stern, :wincing] }
+  if has_fumbled(packet, played) { [:startled, :startled] } else { [:calm, :calm] }
+}
+
+fn caption(packet: Packet, frame: Frame, played: [Beat]) -> Text {
+  chapter = packet.spring.chapter
+  if frame == :opening { return story.opening(chapter) }
+  if is_judged(packet, frame) { return story.verdict(chapter) }
+  if packet.spring.fumble is some(slip) and has_fumbled(packet, played) {
+    return story.fumbling(smiths.name(chapter, :apprentice), slip.stroke)
+  }
+
+  if frame is :playing(at, _) and packet.drill.beats[at].pass == :answer {
+    return story.answering(chapter)
+  }
+
+  if played.any(beat => gesture.is_fill(beat)) {
+    story.filling(chapter)
+  } else {
+    story.calling(chapter)
+  }
+}

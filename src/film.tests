@@ -1,0 +1,83 @@
+import ./life { Chapter }
+import ./rhythm { Phrase, Stroke }
+
+// Drawing every frame of a spring is slow, so generated phrases are kept to a few furrows' worth.
+type ShortPhrase = Phrase where it.size <= 40
+
+fn packet_for(first: Phrase, chapter: Chapter) -> Packet {
+  packet.packets(life.lifetime(first))[Int(chapter)]
+}
+
+// The plant as it's printed, without the smiths, whose hammers can reach in among its shoots.
+fn printed_plant(shown: Packet, frame: Frame) -> Text {
+  var canvas = Canvas(packet.width, shown.height())
+  draw_plant(edit canvas, shown, frame, landed(shown, frame))
+  canvas.lines(:plain).filter(line => not line.is_blank()).join("\n")
+}
+
+test "every frame keeps its border, and never has both hammers on the anvil" (
+  first: ShortPhrase,
+  chapter: Chapter,
+) {
+  shown = packet_for(first, chapter)
+  var blows = 0
+  for frame in frames(shown) {
+    lines = draw(shown, frame).lines(:plain)
+    expect lines.size == shown.height()
+    for line in lines[1..lines.size - 1] {
+      expect line.starts_with("║(") or line.starts_with("║)")
+      expect line.ends_with("(║") or line.ends_with(")║")
+    }
+
+    hammers = lines[shown.root().y].count("━━━")
+    expect hammers <= 1
+    blows += hammers
+  }
+
+  expect blows == shown.drill.beats.count(beat => beat.stroke != :rest)
+}
+
+test "a phrase grows the same plant, whether it's inherited or supplied" (first: ShortPhrase) {
+  late = packet_for(first, :spectacles)
+  expect printed_plant(packet_for(first, :first_miss), :finished) == printed_plant(late, :finished)
+
+  // Her call in the first spring raises every part of it, before any fumble is added.
+  taught = packet_for(late.spring.call, :arrival)
+  expect printed_plant(taught, :breathing) == printed_plant(late, :breathing)
+}
+
+test "the plant rises a part at a time, and flowers at the end" {
+  shown = packet_for(rhythm.parse("Oo."), :arrival)
+  expect printed_plant(shown, :playing(0, :lift)) == ""
+  expect printed_plant(shown, :playing(0, :land)).count("┃") == 3
+  expect not printed_plant(shown, :playing(1, :lift)).contains("◢◤")
+  expect printed_plant(shown, :playing(1, :land)).contains("◢◤")
+  expect not printed_plant(shown, :playing(2, :lift)).contains("@")
+  expect printed_plant(shown, :playing(2, :land)).contains("@")
+  expect not printed_plant(shown, :pondering).contains("◉")
+  expect printed_plant(shown, :finished).contains("◉")
+}
+
+test "a fumble that she doesn't like sprouts, and then drops off" (first: ShortPhrase) {
+  quarrel = packet_for(first, :quarrel)
+  expect printed_plant(quarrel, :pondering) != printed_plant(quarrel, :breathing)
+  expect printed_plant(quarrel, :finished) == printed_plant(packet_for(first, :stubble), :finished)
+}
+
+test "a finished packet announces the next variety" (first: ShortPhrase) {
+  next = packet_for(first, :showing_off).variety.name
+  expect draw(packet_for(first, :arrival), :finished).lines(:plain).any(line => line.contains(next))
+}
+
+test "every line of the story fits between the borders" {
+  chapter = each(Chapter.all)
+  told = [
+    story.opening(chapter),
+    story.calling(chapter),
+    story.filling(chapter),
+    story.answering(chapter),
+    story.verdict(chapter),
+  ]
+  expect told.all(line => line.char_count() <= 73)
+  expect Stroke.all.all(stroke => not stroke.is_odd or story.fumbling("Wren", stroke).size <= 73)
+}
