@@ -59,7 +59,7 @@ pub fn face(player: Player, cue: Cue) -> Face? {
 pub table sound(stroke: Stroke) -> Str {
   :heavy    => "CLANG"
   :light    => "tink"
-  :rest     => "( )"
+  :rest     => "(rest)"
   :ring     => "ding-g-g"
   :bounce   => "ta-tak"
   :sneeze   => "a-choo"

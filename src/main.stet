@@ -1,15 +1,18 @@
 import cli
 import io
 import system
-import terminal
-import ./film
 import ./life
 import ./packet
+import ./projector
 import ./rhythm
 
 // An old smith and her apprentice trade hammer rhythms that grow into iron flowers.
 data Options {
-  rhythm: List<Text>,  // the first rhythm: O is heavy, o is light and . is a rest
+  rhythm: List<Text>,            // the first rhythm: O is heavy, o is light and . is a rest
+  tempo: projector.Tempo = 150,  // beats a minute
+  packets: Bool,                 // print only each spring's finished packet
+  scroll: Bool,                  // print each frame below the last, and never move the cursor
+  color: Bool,                   // use color even in a pipe
 }
 
 Options is cli.Cli { rhythm as "RHYTHM" }
@@ -24,10 +27,17 @@ fn main() -> u8 {
     }
   }
 
-  palette = terminal.palette(:output)
+  settings = projector.Settings {
+    tempo: options.tempo,
+    scrolls: options.scroll,
+    forces_color: options.color,
+  }
+
   for shown in packet.packets(life.lifetime(first)) {
-    for frame in film.frames(shown) {
-      for line in film.draw(shown, frame).lines(palette) { Console.print(line) }
+    if options.packets {
+      projector.print_finished(shown, settings)
+    } else {
+      projector.play(shown, settings)
     }
   }
 

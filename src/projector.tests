@@ -1,0 +1,7 @@
+import ./gesture { Phase }
+
+test "every half beat lasts as long as any other" (beat: Int, phase: Phase, tempo: Tempo) {
+  expect hold(:playing(beat, phase), tempo) == hold(:playing(0, :lift), tempo)
+}
+
+expect hold(:playing(0, :lift), 150) + hold(:playing(0, :land), 150) == 400ms
