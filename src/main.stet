@@ -17,13 +17,43 @@ data Options {
 
 Options is cli.Cli { rhythm as "RHYTHM" }
 
+const invitation = """
+  SEEDS FROM THE ANVIL
+
+    O  a heavy stroke lengthens the stem
+    o  a light stroke opens a leaf
+    .  a rest curls into a tendril
+
+  Type the first rhythm, or press Enter for the smith's own: {rhythm.written(rhythm.heirloom())}
+  """
+
+// The dialog goes to standard error, so that the output holds only packets.
+fn first_rhythm(arguments: [Text]) -> rhythm.Phrase {
+  if not arguments.is_empty() { return rhythm.parse(arguments.join(" ")) }
+
+  io.print_error(invitation)
+  var input = io.stdin()
+  loop {
+    line = input.read_line() else return rhythm.heirloom()
+    typed = line.utf8_lossy()
+    if typed.is_blank() { return rhythm.heirloom() }
+    phrase = rhythm.parse(typed) catch reason {
+      // A person can try again, but a script should hear that its rhythm wasn't played.
+      if not Terminal.is_terminal(:input) { fail reason }
+      io.print_error("Try again: {reason.message()}.")
+      continue
+    }
+
+    return phrase
+  }
+}
+
 fn main() -> u8 {
   options = cli.read<Options>("anvil") catch e { return cli.report(e) }
-  first = if options.rhythm.is_empty() {
-    rhythm.heirloom()
-  } else {
-    rhythm.parse(options.rhythm.join(" ")) catch e {
-      return io.report(2, "anvil: {system.unquoted_line(e.message())}")
+  first = first_rhythm(options.rhythm) catch e {
+    return match e {
+      rhythm.Unplayable(reason) => io.report(2, "anvil: {system.unquoted_line(reason.message())}")
+      io.Error(reason) => io.report(2, "anvil: {reason}")
     }
   }
 
@@ -31,6 +61,12 @@ fn main() -> u8 {
     tempo: options.tempo,
     scrolls: options.scroll,
     forces_color: options.color,
+  }
+
+  if Terminal.size(:output) is :ok(columns, _)
+      and Terminal.is_terminal(:output)
+      and columns < packet.width {
+    io.print_error("anvil: a packet is {packet.width} columns wide, so widen this window")
   }
 
   for shown in packet.packets(life.lifetime(first)) {

@@ -1,7 +1,7 @@
 // These tests run the real main on a simulated machine.
 import tasks
 import extra/tui
-import server/scenarios { CommandResult, HostProcess, run_command, start_command }
+import server/scenarios { CommandResult, HostProcess, becomes_true, run_command, start_command }
 
 fn with_tool(scene: fn()) { scenarios.run(main, autostart: false, scene) }
 
@@ -69,5 +69,48 @@ test "frames scroll when that's asked for, or the packet doesn't fit the window"
     printed = show.terminal_output()
     expect printed.count("SEEDS FROM") > 5 and not printed.contains("F\u{1b}")
     show.signal(:kill)
+  })
+}
+
+test "the first rhythm is read as a line, and a blank one or none means the smith's"
+    with scenarios {
+  with_tool(() => {
+    typed = run_command("--packets", input: "X x . X\r\n")
+    expect typed.exit_code == 0 and typed.stdout == run_command("--packets Oo.O").stdout
+    expect typed.stderr.ends_with("the smith's own: O o o O . O o . O\n")
+
+    hers = run_command("--packets OooO.Oo.O").stdout
+    for input in ["", "\n", "  \n"] { expect run_command("--packets", input: input).stdout == hers }
+  })
+}
+
+test "a piped line that isn't a rhythm is refused" with scenarios {
+  with_tool(() => {
+    for input in [copy "Oz\nO\n".bytes, [0xff, 0x0a]] {
+      refused = run_command("", input: input)
+      expect refused.exit_code == 2 and refused.stdout == ""
+      expect refused.stderr.contains("isn't a stroke")
+    }
+  })
+}
+
+test "a person who mistypes is asked again" with scenarios {
+  with_tool(() => {
+    show = start_command("--packets", has_terminal: true)
+    show.type_text("boom\n")
+    expect becomes_true(1s, () => show.terminal_output().contains("Try again: 'b' isn't a stroke"))
+    show.type_text("OO.\n")
+    expect show.wait_for_exit(1s) == 0
+    expect show.terminal_output().contains("SPRING 31")
+  })
+}
+
+test "a window that's too narrow is pointed out" with scenarios {
+  with_tool(() => {
+    show = start_command("--packets", has_terminal: true)
+    show.resize(60, 24)
+    show.type_text("\n")
+    expect show.wait_for_exit(1s) == 0
+    expect show.terminal_output().contains("widen this window")
   })
 }
