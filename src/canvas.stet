@@ -18,6 +18,7 @@ pub table Ink | number: u8 | is_bold: Bool {
   sky         | 117        | true
   coral       | 209        | true
   mint        | 121        | true
+  blossom     | 218        | false
   paper       | 223        | false
   brass       | 179        | false
   leather     | 137        | false

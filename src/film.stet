@@ -4,6 +4,7 @@ import ./flower { Flower, Fullness }
 import ./gesture { Cue, Face, Phase }
 import ./packet { Packet }
 import ./plant
+import ./scenery
 import ./score { Beat, Player }
 import ./smiths
 import ./story
@@ -68,6 +69,7 @@ pub fn draw(packet: Packet, frame: Frame) -> Canvas {
   }
 
   var canvas = packet.blank()
+  scenery.draw(edit canvas, packet.floor(), chapter, played.size)
   smiths.draw(edit canvas, packet.floor(), chapter, cue, faces(packet, frame, played))
   draw_plant(edit canvas, packet, frame, played)
   canvas.write_centered(packet.caption_center(), caption(packet, frame, played), :paper)
