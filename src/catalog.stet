@@ -16,14 +16,15 @@ fn pick(choices: [Text], phrase: Phrase) -> Text { choices[rhythm.seed(phrase) %
 const wild_names: (Text, List<Text>) =
   ("vulgaris", ["Maud's Old Plain", "Early Cinder", "Common Clinker", "Forge Wonder"])
 
+// No name says whose mistake it was, since any of them may fall to the newcomer.
 table names_after(stroke: Stroke) -> (Text, List<Text>) {
   :ring     => ("sonans", ["Wrong-End Bell", "Wake-the-Village"])
   :bounce   => ("geminata", ["Twice Shy", "Hiccup Cherry"])
   :sneeze   => ("sternutans", ["Bless You", "Sootsneeze"])
   :drop     => ("cadens", ["Butterfingers", "Lucky Toe"])
   :skid     => ("lubrica", ["Slippery Herring", "One That Got Away"])
-  :backward => ("inversa", ["Backdoor Key", "Other End, Tam"])
-  :thumb    => ("dolorosa", ["Tam's Black Thumb", "Language, Tam"])
+  :backward => ("inversa", ["Backdoor Key", "Other End, Dear"])
+  :thumb    => ("dolorosa", ["Black Thumb", "Language, Please"])
   :daydream => ("somnians", ["Baker's Daughter", "Miles Away"])
   else      => wild_names
 }

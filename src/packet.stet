@@ -68,8 +68,8 @@ pub fn Packet.blank(self) -> Canvas {
 pub fn Packet.draw_next_variety(self, edit canvas: Canvas) {
   mistake = @spring.kept_mistake() else return
   seed = @spring.saved()
-  canvas.write(advice_corner.moved(0, 7), "NEXT SPRING", :brass)
-  canvas.write(advice_corner.moved(0, 8), catalog.variety(seed, mistake).name, flower.of(seed).ink)
+  canvas.write(advice_corner.moved(0, 8), "NEXT SPRING", :brass)
+  canvas.write(advice_corner.moved(0, 9), catalog.variety(seed, mistake).name, flower.of(seed).ink)
 }
 
 fn wrapped(text: Str) -> List<Text> {
@@ -82,17 +82,23 @@ fn Packet.draw_label(self, edit canvas: Canvas) {
   canvas.write(top.moved(0, 1), @variety.latin, :iron)
   parent = @parent else {
     canvas.write(top.moved(0, 2), "an heirloom strain", :leather)
+    for row, stroke in Stroke.all.filter(stroke => not stroke.is_odd) {
+      draw_key(edit canvas, top.moved(0, 5 + row), stroke)
+    }
+
     return
   }
 
   canvas.write(top.moved(0, 2), "a sport of", :leather)
   canvas.write(top.moved(0, 3), parent.name, :leather)
   for row, mistake in @spring.inherited {
-    stroke = mistake.stroke
-    at = top.moved(0, 5 + row)
-    canvas.write(at, "{stroke.mark} {catalog.growth(stroke)}", plant.temper(stroke))
-    canvas.write(at.moved(12, 0), "yr {mistake.year}", :ash)
+    draw_key(edit canvas, top.moved(0, 5 + row), mistake.stroke)
+    canvas.write(top.moved(12, 5 + row), "yr {mistake.year}", :iron)
   }
+}
+
+fn draw_key(edit canvas: Canvas, at: Point, stroke: Stroke) {
+  canvas.write(at, "{stroke.mark} {catalog.growth(stroke)}", plant.temper(stroke))
 }
 
 fn Packet.draw_border(self, edit canvas: Canvas) {
@@ -106,12 +112,8 @@ fn Packet.draw_border(self, edit canvas: Canvas) {
     edge = middle - side.sign * middle
     for y in 1..bottom {
       canvas.stamp(Point { x: edge, y }, side, ["║"], :brass)
-      canvas.stamp(
-        Point { x: edge + side.sign, y },
-        side,
-        [if y % 2 == 0 { "(" } else { ")" }],
-        :leather,
-      )
+      scroll = if y % 2 == 0 { "(" } else { ")" }
+      canvas.stamp(Point { x: edge + side.sign, y }, side, ["{scroll}"], :leather)
     }
 
     for (y, corner) in [(0, "╔"), (bottom, "╚")] {
@@ -122,13 +124,7 @@ fn Packet.draw_border(self, edit canvas: Canvas) {
     }
   }
 
-  plain = Stroke.all.filter(stroke => not stroke.is_odd)
-  key = plain.map(stroke => "{stroke.mark} {catalog.growth(stroke)}").join("     ")
-  draw_cartouche(edit canvas, 0, "SEEDS FROM THE ANVIL · SPRING {@spring.chapter.year}", :gold)
-  draw_cartouche(edit canvas, bottom, key, :paper)
-}
-
-fn draw_cartouche(edit canvas: Canvas, y: Int, text: Str, ink: Ink) {
-  canvas.write_centered(Point { x: middle, y }, "╡{" ".repeat(39)}╞", :brass)
-  canvas.write_centered(Point { x: middle, y }, text, ink)
+  top = Point { x: middle, y: 0 }
+  canvas.write_centered(top, "╡{" ".repeat(39)}╞", :brass)
+  canvas.write_centered(top, "SEEDS FROM THE ANVIL · SPRING {@spring.chapter.year}", :gold)
 }
