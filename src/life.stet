@@ -38,6 +38,17 @@ pub fn Spring.answer(self) -> Phrase {
 
 // The phrase that is saved as seed for the next spring.
 pub fn Spring.saved(self) -> Phrase {
+  // It's this spring's call, with a kept mistake put in and nothing else changed.
+  claim if @chapter.outcome == :kept and @fumble is some(slip) {
+    result == @call[..slip.at] + [slip.stroke] + @call[slip.at..]
+  } else {
+    result == @call
+  }
+
+  claim plain_strokes(result) == plain_strokes(@call)
+  claim every stroke in @call { result.has(stroke) }
+  claim if @kept_mistake() is some(mistake) { result.has(mistake.stroke) }
+
   if @chapter.outcome == :kept { @answer() } else { @call }
 }
 
@@ -50,17 +61,32 @@ pub fn Spring.kept_mistake(self) -> Mistake? {
   }
 }
 
+spec fn plain_strokes(phrase: [Stroke]) -> [Stroke] { phrase.filter(stroke => not stroke.is_odd) }
+
 pub fn lifetime(first: Phrase) -> List<Spring> uses nothing {
   // The first spring plays the first rhythm, and each later one plays what the last one saved.
   claim result.size == Chapter.all.size and result[0].call == first
   claim every later in 1..result.size { result[later].call == result[later - 1].saved() }
+
+  // No mistake that was kept is ever forgotten.
+  claim every later in 0..result.size {
+    every earlier in 0..later {
+      if result[earlier].kept_mistake() is some(mistake) { result[later].call.has(mistake.stroke) }
+    }
+  }
+
+  // However many mistakes join it, the first rhythm is still there, whole and in order.
+  claim every spring in result { plain_strokes(spring.call) == plain_strokes(first) }
 
   var rng = random.new(rhythm.seed(first))
   var unmade = Stroke.all.filter(stroke => stroke.is_odd)
   rng.shuffle(edit unmade)
 
   var springs = List<Spring>(), call = first, inherited = List<Mistake>()
-  for chapter in Chapter.all {
+  for count, chapter in Chapter.all {
+    invariant springs.size == count
+    invariant if count == 0 { call == first } else { springs[0].call == first }
+
     var fumble: Fumble? = none
     if chapter.outcome != :faultless {
       stroke = unmade.pop() else panic("there is an odd stroke for every fumble")
