@@ -118,12 +118,13 @@ fn Packet.draw_border(self, edit canvas: Canvas) {
 
     for (y, corner) in [(0, "╔"), (bottom, "╚")] {
       canvas.stamp(Point { x: edge, y }, side, [corner + "═".repeat(middle)], :brass)
-      for inset in 1..middle by 6 {
+      for inset in 1..middle - 2 by 6 {
         canvas.stamp(Point { x: edge + side.sign * inset, y }, side, ["<❖>"], jewel)
       }
     }
   }
 
+  canvas.write_centered(Point { x: middle, y: bottom }, "<❖>", jewel)
   top = Point { x: middle, y: 0 }
   canvas.write_centered(top, "╡{" ".repeat(39)}╞", :brass)
   canvas.write_centered(top, "SEEDS FROM THE ANVIL · SPRING {@spring.chapter.year}", :gold)

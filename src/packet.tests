@@ -8,6 +8,7 @@ test "every packet is a whole rectangle inside its border" (first: Phrase) {
     expect lines[0].starts_with("╔") and lines[0].ends_with("╗")
     expect lines[1..lines.size - 1].all(line => line.starts_with("║") and line.ends_with("║"))
     expect lines[lines.size - 1].starts_with("╚") and lines[lines.size - 1].ends_with("╝")
+    expect lines[lines.size - 1].count("❖") == lines[lines.size - 1].count("<❖>")
   }
 }
 
