@@ -2,10 +2,22 @@
 # Runs the built program, $PROGRAM, in an empty folder.
 set -eu
 
-"$PROGRAM" Oo.O > out
-grep -qF 'O o . O' out
+# A whole lifetime, from a line of input, is the same on every run.
+echo 'O o . O' | "$PROGRAM" > typed 2> prompt
+"$PROGRAM" Oo.O > given
+cmp typed given
+grep -qF 'Type the first rhythm' prompt
+grep -qF 'Maud O o . O' given
+grep -qF 'every old mistake in its place' given
+
+# There's no limit on a rhythm's length. This one has 30,000 beats.
+long=$(yes 'Oo.' | head -n 10000 | tr -d '\n')
+"$PROGRAM" --packets "$long" > album
+test "$(grep -c 'SEEDS FROM THE ANVIL' album)" = 12
+test "$(grep -o -e '◢◤' -e '◥◣' album | wc -l)" -eq 120000
 
 code=0
 "$PROGRAM" 'O z' > out 2> err || code=$?
 test "$code" = 2
+test ! -s out
 grep -qF "isn't a stroke" err
