@@ -16,3 +16,19 @@
    light one and a rest each look different.
 5. No beat is lost when she misses it. He fills it with the stroke that she would have played.
 6. The new apprentice is taught the first rhythm, with every mistake that was ever kept.
+
+## Other rules
+- Every life has the same twelve chapters. A fumble is kept in springs 1, 3, 9, 17, 24 and 31, and
+  dropped in 2 and 10. The first rhythm decides which fumbles they are, where they fall, and the
+  wording of names and advice.
+- A fumble is one extra stroke, and no kind of fumble is made twice in a life.
+- A packet is named for the phrase that is called on it. It ends by showing the plant of the phrase
+  that is saved, so a kept mistake flowers one spring before its variety gets a packet.
+- A flower's family comes from the phrase's plain strokes. Each mistake shifts its color, and it
+  gets fuller at one, three and five mistakes.
+- A joint holds six shoots. More climb on a thin runner, which isn't stem.
+- She misses beats from spring 17 on. The last blow that she has left is his first mistake.
+- A rhythm needs one blow, and may be any length. Spaces and `|` in it are ignored. A tall plant or
+  a long score makes a taller packet, and one that doesn't fit the window scrolls.
+- A mistyped rhythm is asked for again at a terminal. From a pipe or the command line, it ends the
+  program with exit code 2. The prompt and all messages go to standard error.
