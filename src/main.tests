@@ -114,3 +114,26 @@ test "a window that's too narrow is pointed out" with scenarios {
     expect show.terminal_output().contains("widen this window")
   })
 }
+
+const light_start_packets: [u8] = embed "golden/light_start.txt"
+const long_rests_packets: [u8] = embed "golden/long_rests.txt"
+
+test "finished packets are printed exactly as in golden/" with scenarios {
+  with_tool(() => {
+    given = run_command("--packets 'o o O .'")
+    expect given.exit_code == 0 and given.stdout == light_start_packets.utf8_lossy()
+
+    typed = run_command("--packets", input: "O...O...\n")
+    expect typed.exit_code == 0 and typed.stdout == long_rests_packets.utf8_lossy()
+  })
+}
+
+test "a zero isn't a heavy stroke, and bars of rests have no blow" with scenarios {
+  with_tool(() => {
+    zero = run_command("'o o 0 .'")
+    expect zero.exit_code == 2 and zero.stdout == "" and zero.stderr.contains("'0' isn't a stroke")
+
+    rests = run_command("", input: ". . | . .\n")
+    expect rests.exit_code == 2 and rests.stdout == "" and rests.stderr.contains("one blow")
+  })
+}
