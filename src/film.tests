@@ -37,6 +37,22 @@ test "every frame keeps its border, and never has both hammers on the anvil" (
   expect blows == shown.drill.beats.count(beat => beat.stroke != :rest)
 }
 
+// Frames, lines and columns are counted from 1.
+fn excerpt(first: Str, chapter: Chapter, frame: Int, line: Int, from: Int, to: Int) -> Text {
+  shown = packet_for(rhythm.parse(first), chapter)
+  glyphs = draw(shown, frames(shown)[frame - 1]).lines(:plain)[line - 1].char_list()
+  glyphs[from - 1..to].map(glyph => "{glyph}").join("")
+}
+
+test "a hammer that swings among low shoots is in front of them" {
+  expect excerpt("o o O .", :first_miss, 11, 13, 29, 31) == "▄▄▄"
+  expect excerpt("o o O .", :first_miss, 11, 14, 47, 48) == "▄▄"
+  expect excerpt("o.o.o.O", :sitting_down, 24, 13, 29, 31) == "▄▄▄"
+  expect excerpt("o.o.o.O", :sitting_down, 24, 13, 49, 51) == "▄▄▄"
+  expect excerpt("O...O...", :newcomer, 62, 11, 26, 28) == "▄▄▄"
+  expect excerpt("o o O .", :newcomer, 46, 12, 26, 28) == "─┃╮"
+}
+
 test "a phrase grows the same plant, whether it's inherited or supplied" (first: ShortPhrase) {
   late = packet_for(first, :spectacles)
   expect printed_plant(packet_for(first, :first_miss), :finished) == printed_plant(late, :finished)
