@@ -1,10 +1,11 @@
 # Notes
 
 ## Open questions
-- SPEC.md asks for animation from a program that "reads and prints whole lines". Every frame is
-  printed as whole lines, and no single key is ever read. On a terminal that can hold the packet, a
-  frame begins by moving the cursor up over the one before it. Is that one move allowed? If not,
-  `--scroll` should become the default.
+- May the word `(rest)` move one column to the right? When the master rests, its `(` covers the tip
+  of the head of her lowered hammer: `▀▀(rest)`, where the whole head is `▀▀▀`. That breaks rule 7.
+  But the owner also asked that all 700 frames of the smith's own rhythm stay as they are, and 24 of
+  them have it, so it has been left, for every rhythm. If it may move, shift it in
+  `smiths.draw_sound`, drop the exception in film.tests, and renew the checksums in test/run.sh.
 
 ## Rules that must always hold
 1. The same phrase always grows the same plant: heavy strokes lengthen the stem, light ones open
@@ -16,6 +17,9 @@
    light one and a rest each look different.
 5. No beat is lost when she misses it. He fills it with the stroke that she would have played.
 6. The new apprentice is taught the first rhythm, with every mistake that was ever kept.
+7. Nothing ever hides any part of a hammer. In every frame both are seen whole, with the arms that
+   hold them and in their own colors. The open question above has the one exception.
+8. A finished packet shows its whole plant.
 
 ## Other rules
 - Every life has the same twelve chapters. A fumble is kept in springs 1, 3, 9, 17, 24 and 31, and
@@ -27,6 +31,8 @@
 - A flower's family comes from the phrase's plain strokes. Each mistake shifts its color, and it
   gets fuller at one, three and five mistakes.
 - A joint holds six shoots. More climb on a thin runner, which isn't stem.
+- A hammer is in front of the plant, and hides only the spots that it fills. The plant is in front
+  of the sparks and the smiths' bodies.
 - She misses beats from spring 17 on. The last blow that she has left is his first mistake.
 - A rhythm needs one blow, and may be any length. Spaces and `|` in it are ignored. A tall plant or
   a long score makes a taller packet, and one that doesn't fit the window scrolls.

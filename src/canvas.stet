@@ -43,9 +43,9 @@ pub table Side | sign: Int {
   right        | 1
 }
 
-data Cell { glyph: Char, ink: Ink }
+pub data Cell { glyph: Char, ink: Ink }
 
-pub type Canvas { rows: List<List<Cell>> }
+pub type Canvas { pub readonly rows: List<List<Cell>> }
 
 pub fn Canvas.new(width: Size, height: Size) -> Canvas {
   Canvas { rows: List.filled(height, List.filled(width, Cell { glyph: ' ', ink: :paper })) }

@@ -1,3 +1,5 @@
+import ./canvas { Point, Side }
+import ./gesture { Pose }
 import ./life { Chapter }
 import ./rhythm { Phrase, Stroke }
 
@@ -8,11 +10,15 @@ fn packet_for(first: Phrase, chapter: Chapter) -> Packet {
   packet.packets(life.lifetime(first))[Int(chapter)]
 }
 
-// The plant as it's printed, without the smiths, whose hammers can reach in among its shoots.
-fn printed_plant(shown: Packet, frame: Frame) -> Text {
+fn plant_alone(shown: Packet, frame: Frame) -> Canvas {
   var canvas = Canvas(packet.width, shown.height())
   draw_plant(edit canvas, shown, frame, landed(shown, frame))
-  canvas.lines(:plain).filter(line => not line.is_blank()).join("\n")
+  canvas
+}
+
+// The plant as it's printed, without the smiths, whose hammers can reach in among its shoots.
+fn printed_plant(shown: Packet, frame: Frame) -> Text {
+  plant_alone(shown, frame).lines(:plain).filter(line => not line.is_blank()).join("\n")
 }
 
 test "every frame keeps its border, and never has both hammers on the anvil" (
@@ -35,6 +41,79 @@ test "every frame keeps its border, and never has both hammers on the anvil" (
   }
 
   expect blows == shown.drill.beats.count(beat => beat.stroke != :rest)
+}
+
+// A whole hammer and its arm, on the right. Each picture begins 7 columns from the stem, and ends
+// 2 rows below the root. They're written out here so as not to depend on the code that draws them.
+table whole_hammer(pose: Pose) -> List<Text> {
+  :lowered => ["     ╭──", "     ┃", "    ▀▀▀"]
+  :poised  => ["  ▄▄▄", `    \`, `     \──`, "", ""]
+  :raised  => ["     ▄▄▄", "      ┃", "      ┃", "      │", "      ╰─", "", ""]
+  :struck  => ["▄▄", "██━━━───", "", ""]
+}
+
+fn cue_in(shown: Packet, frame: Frame) -> Cue? {
+  :playing(at, phase) = frame else return none
+  Cue { beat: shown.drill.beats[at], phase }
+}
+
+fn hammers_alone(shown: Packet, frame: Frame) -> Canvas {
+  var canvas = Canvas(packet.width, shown.height())
+  for (player, side) in [(Player.master, Side.left), (Player.apprentice, Side.right)] {
+    pose = gesture.pose(player, cue_in(shown, frame))
+    foot = shown.root().moved(7 * side.sign, 2)
+    picture = whole_hammer(pose)
+    head = picture.map(line => {
+      line.char_list().map(glyph => if glyph is '▀' | '▄' | '█' { "{glyph}" } else { " " }).join("")
+    })
+
+    canvas.stamp(foot, side, picture, :brass)
+    canvas.stamp(foot, side, head, if pose == :struck { :white_hot } else { :silver })
+  }
+
+  canvas
+}
+
+// Returns the spots where `layer` has something, and `seen` has another glyph or another ink.
+fn hidden(layer: Canvas, seen: Canvas) -> List<Point> {
+  var spots = List<Point>()
+  for y, row in layer.rows {
+    for x, cell in row {
+      if cell.glyph != ' ' and seen.rows[y][x] != cell { spots.push(Point { x, y }) }
+    }
+  }
+
+  spots
+}
+
+test "every frame shows both hammers whole, and the plant wherever no hammer is" (
+  first: ShortPhrase,
+  chapter: Chapter,
+) {
+  shown = packet_for(first, chapter)
+  for frame in frames(shown) {
+    seen = draw(shown, frame)
+    hammers = hammers_alone(shown, frame)
+    if cue_in(shown, frame) is some(now)
+        and now.phase == :land
+        and now.beat.player == :master
+        and now.beat.stroke == :rest {
+      // This is the one exception, and the open question in NOTES.md.
+      bracket = shown.root().moved(-11, 2)
+      expect hidden(hammers, seen) == [bracket] and seen.rows[bracket.y][bracket.x].glyph == '('
+    } else {
+      expect hidden(hammers, seen) == []
+    }
+
+    covered = hidden(plant_alone(shown, frame), seen)
+    expect covered.all(spot => hammers.rows[spot.y][spot.x].glyph != ' ')
+  }
+}
+
+test "a finished packet shows its whole plant" (first: Phrase) {
+  for shown in packet.packets(life.lifetime(first)) {
+    expect hidden(plant_alone(shown, :finished), draw(shown, :finished)) == []
+  }
 }
 
 // Frames, lines and columns are counted from 1.
