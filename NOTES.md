@@ -3,7 +3,7 @@
 ## Open questions
 - May the word `(rest)` move one column to the right? When the master rests, its `(` covers the tip
   of the head of her lowered hammer: `▀▀(rest)`, where the whole head is `▀▀▀`. That breaks rule 7.
-  But the owner also asked that all 700 frames of the smith's own rhythm stay as they are, and 24 of
+  But the owner also asked that all 700 frames of the smith's own rhythm stay as they are, and 26 of
   them have it, so it has been left, for every rhythm. If it may move, shift it in
   `smiths.draw_sound`, drop the exception in film.tests, and renew the checksums in test/run.sh.
 

@@ -70,8 +70,9 @@ pub fn draw(packet: Packet, frame: Frame) -> Canvas {
 
   var canvas = packet.blank()
   scenery.draw(edit canvas, packet.floor(), chapter, played.size)
-  smiths.draw(edit canvas, packet.floor(), chapter, cue, faces(packet, frame, played))
+  smiths.draw_behind(edit canvas, packet.floor(), chapter, cue, faces(packet, frame, played))
   draw_plant(edit canvas, packet, frame, played)
+  smiths.draw_in_front(edit canvas, packet.floor(), cue)
   canvas.write_centered(packet.caption_center(), caption(packet, frame, played), :paper)
   if frame == :finished { packet.draw_next_variety(edit canvas) }
 

@@ -4,7 +4,7 @@ import ./canvas { Canvas, Ink, Point, Side }
 import ./gesture { Cue, Face, Pose }
 import ./life { Chapter }
 import ./rhythm { Stroke }
-import ./score { Player }
+import ./score { Beat, Player }
 
 table Person | title: Str | clothes: Ink {
   maud       | "Maud"     | :violet
@@ -69,8 +69,9 @@ const anvil: List<Text> = ["▀▀▜█████████████▛"
 const hammer_column = 7
 const body_column = 15
 
-// `floor` is the last row above the ground, under the stem. `faces` has one for each player.
-pub fn draw(edit canvas: Canvas, floor: Point, chapter: Chapter, cue: Cue?, faces: [Face]) {
+// Draws what's behind the plant: the anvil, the people and the sparks. `floor` is the last row
+// above the ground, under the stem. `faces` has one for each player.
+pub fn draw_behind(edit canvas: Canvas, floor: Point, chapter: Chapter, cue: Cue?, faces: [Face]) {
   canvas.stamp(floor.moved(-8, 0), :right, anvil, :iron)
 
   for player in Player.all {
@@ -78,15 +79,20 @@ pub fn draw(edit canvas: Canvas, floor: Point, chapter: Chapter, cue: Cue?, face
     acted = if cue is some(now) { gesture.face(player, now) } else { none }
     foot = floor.moved(side.sign * body_column, 0)
     draw_body(edit canvas, foot, side, look(chapter, player), acted else faces[Int(player)])
-    draw_arm(
-      edit canvas,
-      floor.moved(side.sign * hammer_column, 0),
-      side,
-      gesture.pose(player, cue),
-    )
   }
 
-  if cue is some(now) and now.phase == :land { draw_impact(edit canvas, floor, now) }
+  if cue is some(now) and now.phase == :land { draw_sparks(edit canvas, floor, now.beat) }
+}
+
+// Draws what's in front of the plant: the hammers with their arms, and the word for what landed.
+pub fn draw_in_front(edit canvas: Canvas, floor: Point, cue: Cue?) {
+  for player in Player.all {
+    side = side_of(player)
+    pose = gesture.pose(player, cue)
+    draw_arm(edit canvas, floor.moved(side.sign * hammer_column, 0), side, pose)
+  }
+
+  if cue is some(now) and now.phase == :land { draw_sound(edit canvas, floor, now.beat) }
 }
 
 fn draw_body(edit canvas: Canvas, foot: Point, side: Side, figure: Look, face: Face) {
@@ -129,20 +135,26 @@ table sparks(stroke: Stroke) -> List<Text> {
   else   => ["  ?   !", " ~     ~", ""]
 }
 
-// He fills her beats with no sparks, and as softly as the stroke allows.
-fn draw_impact(edit canvas: Canvas, floor: Point, cue: Cue) {
-  side = side_of(cue.beat.player)
-  stroke = cue.beat.stroke
-  below_hammer = floor.moved(side.sign * (hammer_column + 1), -1)
-  if gesture.is_fill(cue.beat) {
-    canvas.write_centered(below_hammer, gesture.sound(stroke).lower_ascii(), :ash)
+// He fills her beats with no sparks.
+fn draw_sparks(edit canvas: Canvas, floor: Point, beat: Beat) {
+  if gesture.is_fill(beat) { return }
+  side = side_of(beat.player)
+  foot = floor.moved(side.sign * (hammer_column - 4), -3)
+  canvas.stamp(foot, side, sparks(beat.stroke), :yellow_hot)
+}
+
+// He fills her beats as softly as the stroke allows.
+fn draw_sound(edit canvas: Canvas, floor: Point, beat: Beat) {
+  below_hammer = floor.moved(side_of(beat.player).sign * (hammer_column + 1), -1)
+  word = gesture.sound(beat.stroke)
+  if gesture.is_fill(beat) {
+    canvas.write_centered(below_hammer, word.lower_ascii(), :ash)
     return
   }
 
   canvas.write_centered(
     below_hammer,
-    gesture.sound(stroke),
-    if stroke == :heavy { :yellow_hot } else { :paper },
+    word,
+    if beat.stroke == :heavy { :yellow_hot } else { :paper },
   )
-  canvas.stamp(floor.moved(side.sign * (hammer_column - 4), -3), side, sparks(stroke), :yellow_hot)
 }

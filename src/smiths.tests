@@ -1,9 +1,11 @@
 import ./gesture { Phase }
-import ./score { Beat, Pass }
+import ./score { Pass }
 
 fn picture(chapter: Chapter, cue: Cue?) -> Text {
   var canvas = Canvas(41, 8)
-  draw(edit canvas, Point { x: 20, y: 7 }, chapter, cue, [:calm, :calm])
+  floor = Point { x: 20, y: 7 }
+  draw_behind(edit canvas, floor, chapter, cue, [:calm, :calm])
+  draw_in_front(edit canvas, floor, cue)
   canvas.lines(:plain).join("\n")
 }
 
