@@ -31,7 +31,15 @@ pub data Mistake { stroke: Stroke, year: Int }
 pub data Spring { chapter: Chapter, call: Phrase, fumble: Fumble?, inherited: List<Mistake> }
   where if fumble is some(slip) { slip.at <= call.size }
 
+// What the apprentice plays: the call, with the fumble in it if there is one.
+pub spec fn Spring.fumbled(self) -> [Stroke] {
+  slip = @fumble else return @call
+  @call[..slip.at] + [slip.stroke] + @call[slip.at..]
+}
+
 pub fn Spring.answer(self) -> Phrase {
+  claim result == @fumbled()
+
   slip = @fumble else return @call
   @call[..slip.at] + [slip.stroke] + @call[slip.at..]
 }
@@ -53,6 +61,12 @@ pub fn Spring.saved(self) -> Phrase {
 }
 
 pub fn Spring.kept_mistake(self) -> Mistake? {
+  // A mistake is a fumble that was kept, and every fumble that's kept is one.
+  claim (result is not none) == (@chapter.outcome == :kept and @fumble is not none)
+  claim if result is some(mistake) and @fumble is some(slip) {
+    mistake.stroke == slip.stroke and mistake.year == @chapter.year
+  }
+
   slip = try @fumble
   if @chapter.outcome == :kept {
     Mistake { stroke: slip.stroke, year: @chapter.year }

@@ -12,7 +12,59 @@ pub type Pass = call | answer | echo
 // `at` is the beat's place in the call during the call, and in the answer after that.
 pub data Beat { pass: Pass, at: Size, stroke: Stroke, player: Player }
 
-pub fn of(spring: Spring) -> List<Beat> { call(spring) + answer(spring) + echo(spring) }
+// The whole call comes first, and then the apprentice's whole answer. If a fumble is kept, the
+// master then plays it back, with nothing but its neighbors.
+pub spec fn is_score_of(beats: [Beat], spring: Spring) -> Bool {
+  answered = spring.fumbled()
+  answer_start = spring.call.size
+  echo_start = answer_start + answered.size
+  if beats.size < echo_start { return false }
+
+  is_called = every at in 0..answer_start {
+    beats[at].pass == :call and beats[at].at == at and beats[at].stroke == spring.call[at]
+  }
+
+  is_answered = every at in answer_start..echo_start {
+    beats[at].pass == :answer
+      and beats[at].at == at - answer_start
+      and beats[at].stroke == answered[at - answer_start]
+      and beats[at].player == :apprentice
+  }
+
+  is_called and is_answered and is_echo_of(beats[echo_start..], spring)
+}
+
+pub spec fn is_echo_of(beats: [Beat], spring: Spring) -> Bool {
+  slip = spring.fumble else return beats.size == 0
+  if spring.chapter.outcome != :kept { return beats.size == 0 }
+  from = max(slip.at - 1, 0)
+  until = min(slip.at + 2, spring.fumbled().size)
+  beats.size == until - from and every at, beat in beats {
+    beat.pass == :echo
+      and beat.at == from + at
+      and beat.stroke == spring.fumbled()[from + at]
+      and beat.player == :master
+  }
+}
+
+pub fn of(spring: Spring) -> List<Beat> {
+  claim is_score_of(result, spring)
+
+  // He plays every beat of the call that she misses, and she plays all the others.
+  claim every at in 0..spring.call.size {
+    result[at].player
+      == if missed_blows(spring).has(at) { Player.apprentice } else { Player.master }
+  }
+
+  // He never takes a beat from her before spring 17, nor a rest, and the newcomer never takes one.
+  claim every at in 0..spring.call.size {
+    if result[at].player == :apprentice {
+      17 <= spring.chapter.year <= 30 and result[at].stroke != :rest
+    }
+  }
+
+  call(spring) + answer(spring) + echo(spring)
+}
 
 fn call(spring: Spring) -> List<Beat> {
   // However much she misses, the whole phrase is played, in order.
@@ -38,11 +90,16 @@ fn answer(spring: Spring) -> List<Beat> {
 
 // The mistake is played back with the beat on each side of it.
 fn echo(spring: Spring) -> List<Beat> {
+  claim is_echo_of(result, spring)
+
   slip = spring.fumble else return []
   if spring.chapter.outcome != :kept { return [] }
-  answer(spring)
-    .filter(beat => (beat.at - slip.at).abs() <= 1)
-    .map(beat => Beat { ..beat, pass: :echo, player: :master })
+  answered = answer(spring)
+  answered[max(slip.at - 1, 0)..min(slip.at + 2, answered.size)].map(beat => Beat {
+    ..beat,
+    pass: :echo,
+    player: :master,
+  })
 }
 
 // How much she misses of what she can miss. Any share above none is at least one blow.
@@ -57,10 +114,15 @@ table percent_missed(chapter: Chapter) -> Int {
 
 // She loses her own strokes before his, and never loses the first mistake that she kept.
 fn missed_blows(spring: Spring) -> Set<Int> {
+  claim every at in result { 0 <= at < spring.call.size and spring.call[at] != :rest }
+  claim if not (17 <= spring.chapter.year <= 30) { result.is_empty() }
+
   dearest = spring.inherited.first() else return Set()
   remembered = spring.call.find(dearest.stroke)
   var blows = List<Int>()
   for at, stroke in spring.call {
+    invariant every blow in blows { 0 <= blow < at and spring.call[blow] != :rest }
+
     if stroke != :rest and at != remembered { blows.push(at) }
   }
 
