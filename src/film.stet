@@ -18,7 +18,36 @@ pub type Frame =
   | blooming(Fullness)
   | finished
 
+// Where a half of a beat comes among the frames. Each pass has one frame before it, and none
+// inside.
+pub spec fn place_of(packet: Packet, beat: Int, phase: Phase) -> Int {
+  pauses = match packet.drill.beats.get(beat)?.pass else :echo {
+    :call => 1
+    :answer => 2
+    :echo => 3
+  }
+
+  pauses + 2 * beat + if phase == :land { 1 } else { 0 }
+}
+
 pub fn frames(packet: Packet) -> List<Frame> {
+  // Every beat of the score, rests and all, is lifted in one frame and lands in the next.
+  claim every beat in 0..packet.drill.beats.size {
+    result.get(place_of(packet, beat, :lift)) == Frame.playing(beat, :lift)
+      and result.get(place_of(packet, beat, :land)) == Frame.playing(beat, :land)
+  }
+
+  // Nothing else is played, and nothing is played twice.
+  claim every at, frame in result {
+    if frame is :playing(beat, phase) {
+      0 <= beat < packet.drill.beats.size and at == place_of(packet, beat, phase)
+    }
+  }
+
+  // A spring opens just once, at its start, and ends on its finished packet.
+  claim every at, frame in result { (frame == :opening) == (at == 0) }
+  claim result.last() == Frame.finished
+
   spring = packet.spring
   var made: List<Frame> = [:opening]
   made += playing(packet, :call) + [Frame.breathing] + playing(packet, :answer)
@@ -35,9 +64,34 @@ pub fn frames(packet: Packet) -> List<Frame> {
   made + [Frame.finished]
 }
 
+// How many beats come before a pass, and how many have been played by its end.
+spec fn bounds(packet: Packet, pass: score.Pass) -> (Int, Int) {
+  answer_start = packet.spring.call.size
+  echo_start = answer_start + packet.spring.fumbled().size
+  match pass {
+    :call => (0, answer_start)
+    :answer => (answer_start, echo_start)
+    :echo => (echo_start, packet.drill.beats.size)
+  }
+}
+
+spec fn plays(made: [Frame], from: Int, until: Int) -> Bool {
+  made.size == 2 * (until - from) and every at, frame in made {
+    frame is :playing(beat, phase) and at == 2 * (beat - from) + if phase == :land { 1 } else { 0 }
+  }
+}
+
 fn playing(packet: Packet, pass: score.Pass) -> List<Frame> {
+  claim plays(result, bounds(packet, pass).0, bounds(packet, pass).1)
+
+  spec from = bounds(packet, pass).0
+  spec until = bounds(packet, pass).1
+  prove every at, beat in packet.drill.beats { (beat.pass == pass) == (from <= at < until) }
+
   var made = List<Frame>()
   for at, beat in packet.drill.beats {
+    invariant plays(made, from, max(from, min(at, until)))
+
     if beat.pass == pass { made += [Frame.playing(at, :lift), Frame.playing(at, :land)] }
   }
 

@@ -26,9 +26,16 @@ pub type Packet {
   parent: Variety?,
   sky: Int,
 }
+  claim score.is_score_of(@drill.beats, @spring)
 
 // A tall plant gets a taller packet.
 pub fn packets(springs: [Spring]) -> List<Packet> {
+  // Every spring gets a packet, in order, with its own score.
+  claim result.size == springs.size
+  claim every at, made in result {
+    made.spring == springs[at] and made.drill.beats == score.of(springs[at])
+  }
+
   var made = List<Packet>(), parent: Variety? = none
   for spring in springs {
     variety = catalog.variety(spring.call, spring.inherited.last())
