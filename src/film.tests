@@ -2,6 +2,7 @@ import ./canvas { Point, Side }
 import ./gesture { Pose }
 import ./life { Chapter }
 import ./rhythm { Phrase, Stroke }
+import ./viewer { Played }
 
 // Drawing every frame of a spring is slow, so generated phrases are kept to a few furrows' worth.
 type ShortPhrase = Phrase where it.size <= 40
@@ -41,6 +42,37 @@ test "every frame keeps its border, and never has both hammers on the anvil" (
   }
 
   expect blows == shown.drill.beats.count(beat => beat.stroke != :rest)
+}
+
+fn expect_score_shown(shown: Packet) {
+  beats = score.of(shown.spring).map(beat => Played { player: beat.player, stroke: beat.stroke })
+  var seen = List<Played>()
+  for frame in frames(shown) {
+    sheet = viewer.sheet(draw(shown, frame).lines(:plain))
+    landings = sheet.landings()
+    expect landings == if frame is :playing(at, :land) { [beats[at]] } else { [] }
+    seen += landings
+
+    // A blow's seed is still on its way through the ground as it lands.
+    falling = landings.filter(played => played.stroke != :rest)
+    expect sheet.seeds() == seen[..seen.size - falling.size]
+    expect sheet.text(sheet.anvil + 3, 2, 77).replace("▀", "").trim()
+      == rhythm.written(falling.map(played => played.stroke))
+  }
+
+  expect seen == beats
+}
+
+test "each beat of the score is seen to land, and then lies in its player's furrow" (
+  first: ShortPhrase,
+  chapter: Chapter,
+) {
+  expect_score_shown(packet_for(first, chapter))
+}
+
+test "rests at either end, fills, and a score that needs more furrows are all seen" {
+  first = rhythm.parse(each("..O", "o..", ".!:*v~?^&.", "Oo.".repeat(12)))
+  expect_score_shown(packet_for(first, each(Chapter.arrival, Chapter.gift)))
 }
 
 // A whole hammer and its arm, on the right. Each picture begins 7 columns from the stem, and ends

@@ -2,6 +2,7 @@
 import tasks
 import extra/tui
 import server/scenarios { CommandResult, HostProcess, becomes_true, run_command, start_command }
+import ./viewer
 
 fn with_tool(scene: fn()) { scenarios.run(main, autostart: false, scene) }
 
@@ -34,6 +35,28 @@ test "a pipe gets every frame as plain whole lines, and the same ones each time"
     expect not printed.contains("\u{1b}")
     expect printed.count("SPRING 1 ") == 16
     expect run_command("O") == CommandResult { stdout: printed }
+  })
+}
+
+test "a whole life can be read from what's printed, in silence and without color" with scenarios {
+  with_tool(() => {
+    first = rhythm.parse(".oO.")
+    springs = viewer.sheets(run_command(".oO.").stdout).chunks_by(sheet => sheet.year()).list()
+    expect springs.filter_map(sheets => sheets[0].year())
+      == [1, 2, 3, 4, 9, 10, 17, 18, 24, 25, 30, 31]
+
+    var kept = 0
+    for sheets in springs {
+      year = sheets[0].year() else panic("no year")
+      played = sheets.flat_map(sheet => sheet.landings())
+      expect played == sheets[sheets.size - 1].seeds()
+
+      // The call is whole, whoever plays it, and he only plays in it once she's old.
+      call = played[..first.size + kept]
+      expect call.map(beat => beat.stroke).filter(stroke => not stroke.is_odd) == first
+      expect call.any(beat => beat.player == :apprentice) == (17 <= year <= 30)
+      if year is 1 | 3 | 9 | 17 | 24 { kept += 1 }
+    }
   })
 }
 

@@ -1,0 +1,86 @@
+// Reads printed frames as a person would, with no sound and no color. It knows where things are on
+// the page, and calls none of the code that draws them.
+import ./rhythm { Stroke }
+import ./score { Player }
+
+pub const stem_column = 39
+
+// One printed frame. `anvil` is the row of the anvil's face.
+pub data Sheet { rows: List<List<Char>>, anvil: Int }
+
+pub fn sheet(lines: [Text]) -> Sheet {
+  anvil = lines.find_where(line => line.contains("▀▀▜█████████████▛")) else panic("no anvil")
+  Sheet { rows: lines.map(line => line.char_list()), anvil }
+}
+
+pub fn sheets(printed: Str) -> List<Sheet> {
+  var found = List<Sheet>(), lines = List<Text>()
+  for line in printed.lines() {
+    lines.push(line)
+    if line.starts_with("╚") { found.push(sheet(replace(edit lines, []))) }
+  }
+
+  expect lines.is_empty()
+  found
+}
+
+pub fn Sheet.text(self, row: Int, from: Int, until: Int) -> Text {
+  var text = ""
+  for glyph in @rows[row][from..until] { text.push_char(glyph) }
+  text
+}
+
+pub fn Sheet.year(self) -> Int? {
+  (_, some(after)) = @text(0, 20, 59).cut_text("SPRING") else return none
+  after.trim().to_int()
+}
+
+pub data Played { player: Player, stroke: Stroke }
+
+pub table word_for(stroke: Stroke) -> Str {
+  :heavy    => "CLANG"
+  :light    => "tink"
+  :rest     => "(rest)"
+  :ring     => "ding-g-g"
+  :bounce   => "ta-tak"
+  :sneeze   => "a-choo"
+  :drop     => "clunk"
+  :skid     => "skrrr"
+  :backward => "thok?"
+  :thumb    => "ow!"
+  :daydream => "sigh"
+}
+
+// What lands in this frame, going by the word on each side of the anvil. A blow also needs its
+// player's hammer on the anvil, and nothing else may have one there.
+pub fn Sheet.landings(self) -> List<Played> {
+  var found = List<Played>()
+  for (player, from) in [(Player.master, stem_column - 13), (Player.apprentice, stem_column + 4)] {
+    words = @text(@anvil + 1, from, from + 10).lower_ascii()
+    strokes = Stroke.all.filter(stroke => words.contains(word_for(stroke).lower_ascii()))
+    is_struck = @text(@anvil - 1, from, from + 10).contains("██")
+    expect is_struck == strokes.any(stroke => stroke != :rest)
+    found += strokes.map(stroke => Played { player, stroke })
+  }
+
+  found
+}
+
+// The seeds in the drill, from left to right and then in the next pair of furrows.
+pub fn Sheet.seeds(self) -> List<Played> {
+  var found = List<Played>()
+  for top in @anvil + 4..@rows.size - 2 by 2 {
+    for column in 8..77 {
+      upper = @rows[top][column]
+      lower = @rows[top + 1][column]
+      if upper == lower and upper is ' ' | '╌' { continue }
+
+      expect upper == ' ' or lower == ' '
+      mark = if upper == ' ' { lower } else { upper }
+      stroke = Stroke.all.first_where(stroke => stroke.mark == mark) else panic("not a seed")
+      found.push(Played { player: if upper == ' ' { :apprentice } else { :master }, stroke })
+    }
+  }
+
+  found
+}
