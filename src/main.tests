@@ -2,7 +2,8 @@
 import tasks
 import extra/tui
 import server/scenarios { CommandResult, HostProcess, becomes_true, run_command, start_command }
-import ./viewer
+import ./score
+import ./viewer { Sheet }
 
 fn with_tool(scene: fn()) { scenarios.run(main, autostart: false, scene) }
 
@@ -83,6 +84,55 @@ test "on a terminal the packet stays in place, and the blows keep time" with sce
     expect show.terminal_output().contains("\u{1b}[23F")
     show.signal(:kill)
   })
+}
+
+// Looks at the window once in every quarter of a beat, until the program ends.
+fn watch(rhythm_marks: Str, tempo: Int) -> List<Sheet> {
+  show = start_command("--tempo {tempo} {rhythm_marks}", has_terminal: true)
+  quarter = 15s / tempo
+  var pane = tui.Pane.new(80, 24, 0), bytes_read = 0, seen = List<Sheet>()
+  _ = tasks.sleep(quarter / 2)
+  while show.exit_code() is none {
+    printed = show.terminal_output()
+    _ = pane.push(printed.bytes[bytes_read..])
+    bytes_read = printed.size
+    seen += viewer.sheets(pane.frame(0).text().trim_end())
+    _ = tasks.sleep(quarter)
+  }
+
+  expect show.exit_code() == 0
+  seen
+}
+
+test "all through a life, blows, rests, fumbles and fills each land one beat after the last"
+    with scenarios {
+  with_tool(() => {
+    springs = watch(".Oo", 75).chunks_by(sheet => sheet.year()).list()
+    expect springs.size == 12
+    for count, spring in life.lifetime(rhythm.parse(".Oo")) {
+      landings = springs[count].map(sheet => sheet.landings())
+      var starts = List<Int>()
+      for at in 1..landings.size {
+        if landings[at - 1].is_empty() and not landings[at].is_empty() { starts.push(at) }
+      }
+
+      beats = score.of(spring)
+      expect starts.size == beats.size
+      for at, beat in beats {
+        landed = [viewer.Played { player: beat.player, stroke: beat.stroke }][..]
+        expect landings[starts[at]..starts[at] + 3] == [landed, landed, []]
+        if at == 0 { continue }
+
+        // A pause between passes is whole beats, so that the pulse carries over it.
+        quarters = starts[at] - starts[at - 1]
+        expect if beat.pass == beats[at - 1].pass { quarters == 4 } else { quarters is 8 | 28 }
+      }
+    }
+  })
+}
+
+test "a pipe isn't kept waiting" with scenarios {
+  with_tool(() => { expect start_command("--tempo 1 O").wait_for_exit(1s) == 0 })
 }
 
 test "frames scroll when that's asked for, or the packet doesn't fit the window" with scenarios {

@@ -31,8 +31,31 @@ fn can_overprint(shown: Packet) -> Bool {
   terminal.palette(:output) != :plain and packet.width <= columns and shown.height() < rows
 }
 
+spec fn is_on_terminal() -> Bool {
+  every Terminal.is_terminal(stream) returned answer { stream != :output or answer }
+}
+
 // The last frame stays where it is, so that the scrollback becomes an album of packets.
 pub fn play(shown: Packet, settings: Settings) {
+  // Every frame is printed, in order.
+  claim print_frame.calls.size == film.frames(shown).size
+  claim before print_frame(printed, frame, _, _) {
+    printed == shown and film.frames(shown).get(print_frame.calls.size) == frame
+  }
+
+  // On a terminal, each frame is held once before the next is printed.
+  claim before print_frame(_, _, _, _) {
+    if is_on_terminal() { Timer.sleep.calls.size == print_frame.calls.size }
+  }
+
+  claim if is_on_terminal() { Timer.sleep.calls.size == print_frame.calls.size }
+
+  // Each half of a beat is held for half a beat, whatever its stroke and whoever plays it.
+  claim before Timer.sleep(time) {
+    last print_frame(_, frame, _, _) returned _
+      and if frame is :playing(_, _) { time == 30s / settings.tempo }
+  }
+
   is_watched = Terminal.is_terminal(:output)
   for frame in film.frames(shown) {
     overprints = is_watched and frame != :opening and not settings.scrolls and can_overprint(shown)
