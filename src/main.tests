@@ -145,6 +145,89 @@ test "frames scroll when that's asked for, or the packet doesn't fit the window"
   })
 }
 
+// Plays a whole life in a window of this size, and returns all that was sent to it.
+fn play_in_window(arguments: Str, marks: Str, columns: Int, rows: Int) -> Text {
+  show = start_command(arguments, has_terminal: true)
+  show.resize(columns, rows)
+  show.type_text("{marks}\n")
+  expect show.wait_for_exit(1h) == 0
+  show.terminal_output()
+}
+
+fn rows_of(pane: tui.Pane, from: Size, until: Size) -> Text {
+  var text = ""
+  for number in from..until {
+    // When a line wraps, the terminal fills the rest of its last row with the packet's dark ground.
+    row = pane.row(number).map(run => run.text).join("")
+    text.add(if row.ends_with("\n") { "{row.trim_end()}\n" } else { row })
+  }
+
+  text
+}
+
+// The lines that a person would find in the window and its scrollback, from the first packet on.
+fn scrollback(sent: Str, columns: Int, rows: Int) -> Text {
+  // A pane with a long scrollback is slow, so rows are copied out as they leave the window.
+  var pane = tui.Pane.new(columns, rows, 4), text = ""
+  for at, line in sent.split('\n').list() {
+    top = pane.lines_scrolled
+    _ = pane.push(if at == 0 { "{line}" } else { "\n{line}" })
+    text.add(rows_of(pane, top, pane.lines_scrolled))
+  }
+
+  text.add(rows_of(pane, pane.lines_scrolled, pane.lines_scrolled + rows))
+  (_, some(packets)) = text.cut_text("╔") else panic("no packet")
+  "╔" + packets.trim_end() + "\n"
+}
+
+test "a frame is printed over the last just when the window has room for it" with scenarios {
+  with_tool(() => {
+    // This rhythm's packets are 23 lines tall at first, and 25 later.
+    marks = "OOOOOOOOoo"
+    (columns, rows) = each((78, 40), (79, 40), (80, 22), (80, 23), (79, 24), (80, 25), (80, 26))
+    sheets = viewer.sheets(run_command(marks).stdout)
+    expect Set.of(sheets.map(sheet => sheet.rows.size)) == Set.of([23, 25])
+
+    var expected = ""
+    for at, sheet in sheets {
+      is_finished = sheets.get(at + 1)?.year() != sheet.year()
+      if is_finished or columns < 79 or rows <= sheet.rows.size {
+        for row in 0..sheet.rows.size { expected.add("{sheet.text(row, 0, 79)}\n") }
+      }
+    }
+
+    sent = play_in_window("", marks, columns, rows)
+    expect scrollback(sent, columns, rows) == expected
+    expect sent.contains("widen this window") == (columns < 79)
+  })
+}
+
+test "a terminal with no color is still printed over, and a dumb one isn't" with scenarios {
+  with_tool(() => {
+    colorless = play_in_window("NO_COLOR=1", "O", 80, 40)
+    expect scrollback(colorless, 80, 40) == run_command("--packets O").stdout
+
+    dumb = play_in_window(each("TERM=dumb", "TERM=dumb --color"), "O", 80, 40)
+    expect scrollback(dumb, 80, 40) == run_command("O").stdout
+  })
+}
+
+test "the window is measured again for every frame" with scenarios {
+  with_tool(() => {
+    show = start_command("--tempo 60 Oo.Oo.", has_terminal: true)
+    _ = tasks.sleep(8.25s)  // This is the opening, and half of the first lift.
+    for (columns, rows, moves) in [(80, 24, 2), (78, 24, 0), (79, 24, 2), (79, 23, 0)] {
+      show.resize(columns, rows)
+      seen = show.terminal_output().size
+      _ = tasks.sleep(1s)
+      beat = show.terminal_output()[seen..]
+      expect beat.count("SEEDS FROM") == 2 and beat.count("\u{1b}[23F") == moves
+    }
+
+    show.signal(:kill)
+  })
+}
+
 test "the first rhythm is read as a line, and a blank one or none means the smith's"
     with scenarios {
   with_tool(() => {

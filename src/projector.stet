@@ -56,6 +56,19 @@ pub fn play(shown: Packet, settings: Settings) {
       and if frame is :playing(_, _) { time == 30s / settings.tempo }
   }
 
+  // The cursor only goes back over this spring's last frame, and only if the window holds all of
+  // that, unwrapped, with a line left for the cursor.
+  claim before print_frame(_, _, _, cursor_move) {
+    cursor_move == ""
+      or (cursor_move == "\u{1b}[{shown.height()}F"
+        and print_frame.calls.size > 0
+        and not settings.scrolls
+        and last Terminal.size(stream) returned :ok(columns, rows)
+        and stream == :output
+        and columns >= packet.width
+        and rows >= shown.height() + 1)
+  }
+
   is_watched = Terminal.is_terminal(:output)
   for frame in film.frames(shown) {
     overprints = is_watched and frame != :opening and not settings.scrolls and can_overprint(shown)
