@@ -51,9 +51,30 @@ pub fn Canvas.new(width: Size, height: Size) -> Canvas {
   Canvas { rows: List.filled(height, List.filled(width, Cell { glyph: ' ', ink: :paper })) }
 }
 
+pub spec fn Canvas.glyph_at(self, x: Int, y: Int) -> Char? {
+  if 0 <= y < @rows.size and 0 <= x < @rows[y].size { @rows[y][x].glyph } else { none }
+}
+
+pub fn Canvas.put(edit self, at: Point, glyph: Char, ink: Ink) {
+  claim @glyph_at(at.x, at.y) == glyph
+  claim every x: Int {
+    every y: Int {
+      if x != at.x or y != at.y { @glyph_at(x, y) == (old self).glyph_at(x, y) }
+    }
+  }
+
+  @rows[at.y][at.x] = Cell { glyph, ink }
+}
+
 // Writes one line from left to right. Its spaces cover what was there.
 pub fn Canvas.write(edit self, start: Point, text: Str, ink: Ink) {
-  for offset, glyph in text.char_list() { @rows[start.y][start.x + offset] = Cell { glyph, ink } }
+  claim every x: Int {
+    every y: Int {
+      if x < start.x or y != start.y { @glyph_at(x, y) == (old self).glyph_at(x, y) }
+    }
+  }
+
+  for offset, glyph in text.char_list() { @put(start.moved(offset, 0), glyph, ink) }
 }
 
 pub fn Canvas.write_centered(edit self, center: Point, text: Str, ink: Ink) {

@@ -98,9 +98,30 @@ fn playing(packet: Packet, pass: score.Pass) -> List<Frame> {
   made
 }
 
+proof fn passes_are_counted(packet: Packet) {
+  claim packet.drill.beats.count(beat => beat.pass == :call) == bounds(packet, :call).1
+  claim packet.drill.beats.count(beat => beat.pass != :echo) == bounds(packet, :answer).1
+
+  beats = packet.drill.beats
+  called = bounds(packet, :call).1
+  answered = bounds(packet, :answer).1
+  prove every at, beat in beats {
+    (beat.pass == :call) == (at < called) and (beat.pass != :echo) == (at < answered)
+  }
+
+  prove beats[..called].count(beat => beat.pass == :call) == called
+  prove beats[called..].count(beat => beat.pass == :call) == 0
+  prove beats[..answered].count(beat => beat.pass != :echo) == answered
+  prove beats[answered..].count(beat => beat.pass != :echo) == 0
+}
+
 // Returns the beats that have landed by this frame, including one that lands in it.
 fn landed(packet: Packet, frame: Frame) -> [Beat] {
+  claim result == packet.drill.beats[..result.size]
+  claim result.size == if frame is :playing(at, :land) { at + 1 } else { seeds_sown(packet, frame) }
+
   beats = packet.drill.beats[..]
+  proof passes_are_counted(packet)
   count = match frame {
     :opening => 0
     :playing(beat, :lift) => beat
@@ -113,7 +134,26 @@ fn landed(packet: Packet, frame: Frame) -> [Beat] {
   beats[..count]
 }
 
+// How many seeds lie in the drill. A blow's seed takes a frame to fall, and a rest's doesn't.
+pub spec fn seeds_sown(packet: Packet, frame: Frame) -> Int {
+  beats = packet.drill.beats
+  match frame {
+    :opening => 0
+    :playing(at, phase) => if phase == :land and beats.get(at)?.stroke == :rest {
+      at + 1
+    } else {
+      at
+    }
+    :breathing => packet.spring.call.size
+    :pondering => packet.spring.call.size + packet.spring.fumbled().size
+    :wilting | :blooming(_) | :finished => beats.size
+  }
+}
+
 pub fn draw(packet: Packet, frame: Frame) -> Canvas {
+  // The drill shows the score so far, and nothing is drawn over its seeds.
+  claim packet.drill.is_shown(result, packet.drill_corner(), seeds_sown(packet, frame))
+
   chapter = packet.spring.chapter
   played = landed(packet, frame)
   cue: Cue? = if frame is :playing(at, phase) {
