@@ -1,6 +1,7 @@
 // A lifetime of springs: what is played in each, what is fumbled, and what is handed on.
 import random
-import ./plant
+import ./flower
+import ./plant { Plant }
 import ./rhythm { Phrase, Stroke }
 
 // What comes of the apprentice's answer: it's right, or it has a fumble that is dropped or kept.
@@ -92,6 +93,17 @@ pub fn lifetime(first: Phrase) -> List<Spring> uses nothing {
   // However many mistakes join it, the first rhythm is still there, whole and in order.
   claim every spring in result { plain_strokes(spring.call) == plain_strokes(first) }
 
+  // The chapters come in order, and each has a fumble unless it's faultless.
+  claim every at, spring in result {
+    spring.chapter == Chapter.all[at]
+      and (spring.fumble is none) == (spring.chapter.outcome == :faultless)
+  }
+
+  // A fumble only falls where the plant has room for it.
+  claim every spring in result {
+    if spring.fumble is some(slip) { plant.has_room_at(spring.call, slip.at) }
+  }
+
   var rng = random.new(rhythm.seed(first))
   var unmade = Stroke.all.filter(stroke => stroke.is_odd)
   rng.shuffle(edit unmade)
@@ -116,14 +128,57 @@ pub fn lifetime(first: Phrase) -> List<Spring> uses nothing {
   springs
 }
 
+// The child has every part of the parent, with the same shape and in the same place. Its only other
+// part is the one that this spring's kept mistake grew.
+spec fn descends(child: Plant, parent: Plant, spring: Spring) -> Bool {
+  slip = spring.fumble else return child.parts == parent.parts
+  if spring.chapter.outcome != :kept { return child.parts == parent.parts }
+  slip.at < child.parts.size
+    and child.parts.without(slip.at) == parent.parts
+    and child.parts[slip.at].stroke == slip.stroke
+}
+
+// A finished packet shows the plant of the phrase that its spring saves.
+pub proof fn each_plant_descends_from_the_last(first: Phrase, at: Int) {
+  require 1 <= at < Chapter.all.size
+
+  claim if lifetime(first) returns springs
+      and springs[at - 1].saved() returns sown
+      and springs[at].saved() returns saved
+      and plant.grow(sown) returns parent
+      and plant.grow(saved) returns child {
+    descends(child, parent, springs[at]) and child.flower.family == parent.flower.family
+  }
+
+  if lifetime(first) returns springs
+      and springs[at - 1].saved() returns sown
+      and springs[at].saved() returns saved
+      and plant.grow(sown) returns parent
+      and plant.grow(saved) returns child {
+    prove sown == springs[at].call
+    flower.mistakes_keep_the_family(sown, saved)
+    if springs[at].chapter.outcome == :kept and springs[at].fumble is some(slip) {
+      plant.shoot_moves_nothing(sown, slip.at, slip.stroke, parent.parts, child.parts)
+    } else {
+      prove every beat in 0..sown.size { child.parts[beat] == parent.parts[beat] }
+    }
+  }
+}
+
 data Opening { at: Size, shoots: Int }
 
 // A fumble comes last among a joint's shoots, so that nothing that grew before has to move. For
 // the same reason, a joint that's bare or full can only take one at the top of the plant. The
 // shortest branches are filled first.
 fn place_for_fumble(call: [Stroke], edit rng: random.Rng) -> Size {
+  claim plant.has_room_at(call, result)
+
   var openings = List<Opening>(), shoots = 0
   for at, stroke in call {
+    invariant shoots > plant.shoots_per_joint or shoots == plant.tip_after(call[..at]).shoots
+    invariant every opening in openings { plant.has_room_at(call, opening.at) }
+
+    prove call[..at + 1][..at] == call[..at]
     if stroke != :heavy {
       shoots += 1
       continue

@@ -1,4 +1,6 @@
 // The botany: each beat of a phrase grows one part of a plant.
+part proofs/plant
+
 import ./canvas { Canvas, Ink, Point, Side }
 import ./flower { Flower }
 import ./rhythm { Phrase, Stroke }
@@ -19,6 +21,53 @@ const shoot_height = 2
 // How many columns a plant can spread on each side of its stem.
 pub const spread = shoot_width * shoots_per_joint / 2
 
+// Where a plant is growing: the height of its last joint, how many shoots that has, and the side
+// that its first shoot takes.
+pub spec data Tip { joint: Int, shoots: Int, first_side: Side }
+
+pub spec fn tip_after(strokes: [Stroke]) -> Tip {
+  claim 0 <= result.shoots <= shoots_per_joint
+
+  stroke = strokes.last() else return Tip { joint: 0, shoots: 0, first_side: :left }
+  tip_after(strokes[..strokes.size - 1]).next(stroke)
+}
+
+pub spec fn Tip.next(self, stroke: Stroke) -> Tip {
+  if stroke == :heavy {
+    length = if @shoots == 0 and @joint > 0 { 1 } else { shoot_height }
+    Tip { joint: @joint + length, shoots: 0, first_side: opposite(@first_side) }
+  } else if @shoots == shoots_per_joint {
+    Tip { ..self, joint: @joint + shoot_height, shoots: 1 }
+  } else {
+    Tip { ..self, shoots: @shoots + 1 }
+  }
+}
+
+pub spec fn Tip.grows(self, stroke: Stroke, part: Part) -> Bool {
+  after = @next(stroke)
+  part.stroke == stroke and match part.form {
+    :stem(length) => stroke == :heavy and part.joint == @joint and length == after.joint - @joint
+    :shoot(side, reach) => stroke != :heavy
+      and part.joint == after.joint
+      and reach == (after.shoots - 1) / 2
+      and (side == @first_side) == (after.shoots % 2 == 1)
+  }
+}
+
+// Each part's shape and place follow from its stroke and the strokes before it.
+pub spec fn are_grown_from(parts: [Part], strokes: [Stroke]) -> Bool {
+  parts.size == strokes.size
+    and every beat in 0..parts.size { tip_after(strokes[..beat]).grows(strokes[beat], parts[beat]) }
+}
+
+// A shoot can be slipped in at the very top, or last on a joint that's neither bare nor full.
+pub spec fn has_room_at(strokes: [Stroke], at: Int) -> Bool {
+  at == strokes.size
+    or (0 <= at < strokes.size
+      and strokes[at] == :heavy
+      and 0 < tip_after(strokes[..at]).shoots < shoots_per_joint)
+}
+
 pub fn grow(phrase: Phrase) -> Plant uses nothing {
   // Every beat grows its own part, and only a heavy one grows stem.
   claim result.parts.size == phrase.size
@@ -27,8 +76,16 @@ pub fn grow(phrase: Phrase) -> Plant uses nothing {
       and (result.parts[beat].form is :stem(_)) == (phrase[beat] == :heavy)
   }
 
+  claim are_grown_from(result.parts, phrase)
+  claim flower.of(phrase) returns _ and result.flower == flower.of(phrase)
+
   var parts = List<Part>(), joint = 0, shoots = 0, first_side = Side.left
-  for stroke in phrase {
+  for beat, stroke in phrase {
+    invariant tip_after(phrase[..beat]) == Tip { joint, shoots, first_side }
+    invariant parts.size == beat
+    invariant every done in 0..beat { tip_after(phrase[..done]).grows(phrase[done], parts[done]) }
+
+    prove phrase[..beat + 1][..beat] == phrase[..beat]
     if stroke == :heavy {
       // The new joint has to clear the shoots below it.
       length = if shoots == 0 and joint > 0 { 1 } else { shoot_height }
