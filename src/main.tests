@@ -2,6 +2,7 @@
 import tasks
 import extra/tui
 import server/scenarios { CommandResult, HostProcess, becomes_true, run_command, start_command }
+import ./rhythm { Phrase, Stroke }
 import ./score
 import ./viewer { Sheet }
 
@@ -67,6 +68,80 @@ test "--packets prints twelve finished packets, in color if that's asked for" wi
     expect plain.lines().size == 12 * 23 and plain.count("╰╂╯") == 12
     expect run_command("--packets --color O").stdout.contains("\u{1b}[")
     expect run_command("--tempo 0 O").exit_code == 2
+  })
+}
+
+// What each mistake sprouts on the right of the stem and on the left, read without its spaces.
+table sprouts(mistake: Stroke) -> List<Text> {
+  :ring     => ["╭─┬──╯▟█▙", "─┬─╮▟█▙╰─"]
+  :bounce   => ["╭┬─╮─╯●●", "╭─┬╮●●╰─"]
+  :sneeze   => [`╭\|/─╯/|\`, `\|/╮/|\╰─`]
+  :drop     => ["╭──╮─╯Ω", "╭──╮Ω╰─"]
+  :skid     => ["╭><>─╯", "<><╮╰─"]
+  :backward => ["╭O╥╥─╯", "╥╥O╮╰─"]
+  :thumb    => ["╭▲▲▲─╯▼▼", "▲▲▲╮▼▼╰─"]
+  :daydream => ["╭──╮─╯♥", "╭──╮♥╰─"]
+  else      => []
+}
+
+// A stalk may gain a fork, and never loses one.
+table grows_into(stalk: Char) -> Str {
+  '┃'  => "┃┨┠"
+  '┨'  => "┨╂"
+  '┠'  => "┠╂"
+  '┤'  => "┤┼"
+  '├'  => "├┼"
+  else => ""
+}
+
+// Returns the glyphs that are new beside the stem, and fails if any of the parent's has gone.
+fn new_growth(parent: Sheet, child: Sheet) -> Text {
+  before = parent.growth()
+  after = child.growth()
+  for spot, glyph in before {
+    now = after.get(spot) else ' '
+    expect now == glyph or (spot.right == 0 and grows_into(glyph).contains("{now}"))
+  }
+
+  var added = ""
+  for spot, glyph in after {
+    if not before.has(spot) and spot.right != 0 { added.push_char(glyph) }
+  }
+
+  added
+}
+
+fn expect_descent(first: Phrase) {
+  album = viewer.sheets(run_command("--packets", input: rhythm.written(first)).stdout)
+  expect album.size == 12
+  springs = life.lifetime(first)
+  for at in 1..album.size {
+    parent = album[at - 1]
+    child = album[at]
+    if springs[at].kept_mistake() is some(mistake) {
+      expect sprouts(mistake.stroke).has(new_growth(parent, child))
+    } else {
+      expect child.growth() == parent.growth() and child.flower() == parent.flower()
+    }
+
+    if springs[at - 1].kept_mistake() is none {
+      for row in 2..12 { expect child.label(row) == parent.label(row) }
+    } else {
+      expect child.label(2) == parent.advice(11) and child.label(2) != parent.label(2)
+      expect child.label(4) == "a sport of" and child.label(5) == parent.label(2)
+    }
+  }
+}
+
+test "each printed packet has all of the last one's plant, and a kept mistake more" (first: Phrase)
+    with scenarios {
+  with_tool(() => expect_descent(first))
+}
+
+test "so do those of bare stems, full joints and runners" with scenarios {
+  with_tool(() => {
+    joint = "o".repeat(each(0, 1, 5, 6, 7, 12))
+    expect_descent(rhythm.parse(each("{joint}O", "O{joint}", "{joint}OO{joint}O{joint}")))
   })
 }
 

@@ -84,3 +84,37 @@ pub fn Sheet.seeds(self) -> List<Played> {
 
   found
 }
+
+// A spot's columns to the right of the stem, and rows above the anvil's face.
+pub data Spot { right: Int, up: Int }
+
+// What's growing on a finished packet, from the top down, without the flower or the smiths.
+pub fn Sheet.growth(self) -> Map<Spot, Char> {
+  calyx = @calyx()
+  var found = Map<Spot, Char>()
+  for row in 1..@anvil {
+    for right in -15..=15 {
+      up = @anvil - 1 - row
+      glyph = @rows[row][stem_column + right]
+      is_flower = (row < calyx and right.abs() <= 5) or (row == calyx and right.abs() <= 1)
+      is_smith = (up < 2 and right.abs() > 10) or (up == 2 and glyph is ',' | '§')
+      if glyph != ' ' and not is_flower and not is_smith { found[Spot { right, up }] = glyph }
+    }
+  }
+
+  found
+}
+
+// The three rows above the calyx.
+pub fn Sheet.flower(self) -> List<Text> {
+  List.filled_by(3, row => @text(@calyx() - 3 + row, stem_column - 5, stem_column + 6))
+}
+
+fn Sheet.calyx(self) -> Int {
+  @rows.find_where(row => row[stem_column - 1..=stem_column + 1] == ['╰', '╂', '╯'])
+    else panic("no flower")
+}
+
+// The label is on the left, and the advice on the right.
+pub fn Sheet.label(self, row: Int) -> Text { @text(row, 4, 23).trim_end() }
+pub fn Sheet.advice(self, row: Int) -> Text { @text(row, 56, 75).trim_end() }
