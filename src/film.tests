@@ -1,4 +1,5 @@
 import ./canvas { Point, Side }
+import ./catalog
 import ./gesture { Pose }
 import ./life { Chapter }
 import ./rhythm { Phrase, Stroke }
@@ -146,6 +147,145 @@ test "a finished packet shows its whole plant" (first: Phrase) {
   for shown in packet.packets(life.lifetime(first)) {
     expect hidden(plant_alone(shown, :finished), draw(shown, :finished)) == []
   }
+}
+
+// Fails unless the frame has this text, in this ink, from `start` on.
+fn expect_written(seen: Canvas, start: Point, text: Str, ink: Ink) {
+  cells = seen.rows[start.y][start.x..start.x + text.char_count()]
+  expect cells.map(cell => "{cell.glyph}").join("") == text
+  expect cells.all(cell => cell.glyph == ' ' or cell.ink == ink)
+}
+
+// The eyes that each player should have, the master's first. This goes by the story, and doesn't
+// ask the code that chooses faces.
+fn expected_eyes(shown: Packet, frame: Frame) -> List<Text> {
+  cue = cue_in(shown, frame)
+  is_fumbled = cue is some(now)
+    and now.beat.pass == :answer
+    and shown.spring.fumble is some(slip)
+    and (now.beat.at > slip.at or (now.beat.at == slip.at and now.phase == :land))
+
+  var eyes: List<Text> = match frame {
+    :opening | :breathing => ["oo", "oo"]
+    :pondering => ["--", "><"]
+    :playing(_, _) if cue?.beat.pass != :echo => if is_fumbled {
+      ["OO", "OO"]
+    } else {
+      ["oo", "oo"]
+    }
+    else => if shown.spring.chapter.outcome == :dropped { ["--", "oo"] } else { ["^^", "^^"] }
+  }
+
+  now = cue else return eyes
+  player = Int(now.beat.player)
+  if now.beat.pass == :call and now.beat.player == :apprentice { eyes[0] = "··" }
+  if now.phase == :land and now.beat.stroke is :sneeze | :thumb | :drop { eyes[player] = "><" }
+  if now.phase == :land and now.beat.stroke == :daydream { eyes[player] = "^^" }
+  eyes
+}
+
+fn expect_smiths_seen(shown: Packet, frame: Frame, seen: Canvas) {
+  chapter = shown.spring.chapter
+  for player, eyes in expected_eyes(shown, frame) {
+    pair = eyes.char_list()
+    nose = if player == 0 and 18 <= chapter.year <= 30 { '=' } else { '.' }
+    start = shown.root().moved(if player == 0 { -19 } else { 15 }, -1)
+    expect_written(seen, start, "({pair[0]}{nose}{pair[1]})", :paper)
+  }
+
+  // Of the people, the anvil and the scenery, only the tip of a smith's hair is ever covered.
+  played = landed(shown, frame)
+  var backdrop = Canvas(packet.width, shown.height())
+  scenery.draw(edit backdrop, shown.floor(), chapter, played.size)
+  smiths.draw_behind(edit backdrop, shown.floor(), chapter, none, [:calm, :calm])
+  for spot in hidden(backdrop, seen) {
+    out = (spot.x - shown.root().x).abs()
+    up = shown.root().y - spot.y
+    is_eye = up == 1 and out is 16 | 18
+    is_shoot = plant_alone(shown, frame).rows[spot.y][spot.x] == seen.rows[spot.y][spot.x]
+    expect is_eye or (up == 2 and out == 15 and is_shoot)
+  }
+}
+
+fn expect_word_seen(shown: Packet, frame: Frame, seen: Canvas) {
+  Cue { beat, phase: :land } = cue_in(shown, frame) else return
+  word = viewer.word_for(beat.stroke)
+  center = if beat.player == :master { -8 } else { 8 }
+  start = shown.root().moved(center - word.size / 2, 2)
+  if beat.pass == :call and beat.player == :apprentice {
+    expect_written(seen, start, word.lower_ascii(), :ash)
+  } else {
+    expect_written(seen, start, word, if beat.stroke == :heavy { :yellow_hot } else { :paper })
+  }
+}
+
+fn expected_label(album: [Packet], at: Int) -> List<Text> {
+  variety = album[at].variety
+  var label: List<Text> = [variety.name, variety.latin]
+  if album[..at].last_where(earlier => earlier.variety != variety) is some(parent) {
+    label += ["a sport of", parent.variety.name, ""]
+    for mistake in album[..at].filter_map(earlier => earlier.spring.kept_mistake()) {
+      key = "{mistake.stroke.mark} {catalog.growth(mistake.stroke)}"
+      label.push("{key.pad_end(12)}yr {mistake.year}")
+    }
+  } else {
+    label += ["an heirloom strain", "", "", "O stem", "o leaf", ". tendril"]
+  }
+
+  label.grow_to(10, "")
+  label
+}
+
+// The panels have their own text and nothing else.
+fn expect_panels_seen(album: [Packet], at: Int, frame: Frame, seen: Canvas) {
+  shown = album[at]
+  spring = shown.spring
+  sheet = viewer.sheet(seen.lines(:plain))
+  expect sheet.year() == spring.chapter.year
+  expect List.filled_by(10, row => sheet.label(2 + row)) == expected_label(album, at)
+
+  expect sheet.advice(2) == "HOW TO SOW"
+  expect List.filled_by(7, row => sheet.advice(3 + row)).join(" ").trim()
+    == catalog.advice(spring.chapter, spring.call)
+
+  announced = [sheet.advice(10), sheet.advice(11)]
+  if frame == :finished and spring.kept_mistake() is some(mistake) {
+    expect announced == ["NEXT SPRING", catalog.variety(spring.saved(), mistake).name]
+  } else {
+    expect announced == ["", ""]
+  }
+
+  expect sheet.text(sheet.rows.size - 2, 2, 77).trim()
+    == caption(shown, frame, landed(shown, frame))
+  names = if spring.chapter == :newcomer { ["Tam  ", "Wren "] } else { ["Maud ", "Tam  "] }
+  for row in 0..sheet.rows.size - 2 - (sheet.anvil + 4) {
+    expect sheet.text(sheet.anvil + 4 + row, 3, 8) == names[row % 2]
+  }
+
+  // The border and the panels keep their inks too. A falling seed opens the ground.
+  expect hidden(shown.blank(), seen).all(spot => spot.y == sheet.anvil + 3 and 7 <= spot.x <= 76)
+}
+
+fn expect_nothing_hidden(first: Phrase, chapter: Chapter) {
+  album = packet.packets(life.lifetime(first))
+  shown = album[Int(chapter)]
+  for frame in frames(shown) {
+    seen = draw(shown, frame)
+    expect_smiths_seen(shown, frame, seen)
+    expect_word_seen(shown, frame, seen)
+    expect_panels_seen(album, Int(chapter), frame, seen)
+  }
+}
+
+test "every frame shows both faces, the word for what landed, and the panels" (
+  first: ShortPhrase,
+  chapter: Chapter,
+) {
+  expect_nothing_hidden(first, chapter)
+}
+
+test "they all show beside the widest and lowest plants, in every spring" {
+  expect_nothing_hidden(rhythm.parse(each("o o O .", "!:*v~?^&.o*!*!*!*!")), each(Chapter.all))
 }
 
 // Frames, lines and columns are counted from 1.
