@@ -206,6 +206,14 @@ test "all through a life, blows, rests, fumbles and fills each land one beat aft
   })
 }
 
+test "the smith's own life takes about four and a half minutes" with scenarios {
+  with_tool(() => {
+    show = start_command("OooO.Oo.O", has_terminal: true)
+    expect show.wait_for_exit(255s) is none
+    expect show.wait_for_exit(30s) == 0
+  })
+}
+
 test "a pipe isn't kept waiting" with scenarios {
   with_tool(() => { expect start_command("--tempo 1 O").wait_for_exit(1s) == 0 })
 }

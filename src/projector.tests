@@ -5,3 +5,8 @@ test "every half beat lasts as long as any other" (beat: Int, phase: Phase, temp
 }
 
 expect hold(:playing(0, :lift), 150) + hold(:playing(0, :land), 150) == 400ms
+
+test "a frame that has something to read is held for at least five beats" {
+  frame = each(Frame.opening, Frame.pondering, Frame.wilting, Frame.finished)
+  expect hold(frame, 60) >= 5s
+}
