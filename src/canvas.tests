@@ -17,3 +17,31 @@ test "color is printed only where it can be shown" {
   expect not canvas.lines(:no_color)[0].contains("38;")
   expect canvas.lines(:plain) == ["a b"]
 }
+
+// `none` is a space.
+type Marks = List<Ink?> where it.size <= 60
+
+test "a terminal shows each glyph in its own ink, on the dark ground" (marks: Marks) {
+  var canvas = Canvas(marks.size + 1, 1)
+  for x, ink in marks {
+    if ink is some(color) { canvas.put(Point { x, y: 0 }, '@', color) }
+  }
+
+  var pane = tui.Pane.new(80, 2, 0), x = 0
+  _ = pane.push(canvas.lines(:ansi256)[0])
+  for run in pane.frame(0).runs()[0] {
+    for glyph in run.text.chars {
+      if x <= marks.size { expect run.style.background == :numbered(233) }
+      if marks.get(x) is some(some(ink)) {
+        expect glyph == '@' and run.style.color == :numbered(ink.number)
+        expect run.style.bold == ink.is_bold
+      } else {
+        expect glyph == ' '
+      }
+
+      x += 1
+    }
+  }
+
+  expect x > marks.size
+}
