@@ -325,6 +325,39 @@ test "the plant rises a part at a time, and flowers at the end" {
   expect printed_plant(shown, :finished).contains("◉")
 }
 
+// The plant of the first `count` strokes of a phrase.
+fn part_grown(shown: Packet, phrase: Phrase, count: Int) -> List<Text> {
+  var canvas = Canvas(packet.width, shown.height())
+  inks = List.filled_by(phrase.size, at => if at < count { some(Ink.iron) } else { none })
+  plant.grow(phrase).draw(edit canvas, shown.root(), inks)
+  canvas.lines(:plain)
+}
+
+test "each part of the plant appears as its beat lands, whoever plays it" (
+  first: ShortPhrase,
+  chapter: Chapter,
+) {
+  shown = packet_for(first, chapter)
+  spring = shown.spring
+  var called = 0, is_fumbled = false
+  for frame in frames(shown) {
+    if frame is :blooming(_) { break }
+    if cue_in(shown, frame) is some(now) and now.phase == :land {
+      if now.beat.pass == :call { called += 1 }
+      if now.beat.pass == :answer and now.beat.at == spring.fumble?.at { is_fumbled = true }
+    }
+
+    expect plant_alone(shown, frame).lines(:plain)
+      == if is_fumbled {
+        part_grown(shown, spring.answer(), called + 1)
+      } else {
+        part_grown(shown, spring.call, called)
+      }
+  }
+
+  expect called == spring.call.size and is_fumbled == (spring.fumble is not none)
+}
+
 test "a fumble that she doesn't like sprouts, and then drops off" (first: ShortPhrase) {
   quarrel = packet_for(first, :quarrel)
   expect printed_plant(quarrel, :pondering) != printed_plant(quarrel, :breathing)
