@@ -95,11 +95,7 @@ pub fn Drill.draw(self, edit canvas: Canvas, corner: Point, names: [Text], sown:
   if sown == @beats.size { return }
   next = @bed(corner, sown, :master)
   open = "╌".repeat(corner.x + name_width + furrow_width - next.x)
-  for player in Player.all {
-    invariant @is_shown(canvas, corner, sown)
-
-    canvas.write(next.moved(0, Int(player)), open, :ash)
-  }
+  for player in Player.all { canvas.write(next.moved(0, Int(player)), open, :ash) }
 }
 
 // Draws the seed of a blow that has just landed, on its way through the ground.

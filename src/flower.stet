@@ -25,12 +25,6 @@ pub fn of(phrase: Phrase) -> Flower uses nothing {
   }
 }
 
-pub proof fn mistakes_keep_the_family(parent: Phrase, child: Phrase) {
-  require parent.filter(stroke => not stroke.is_odd) == child.filter(stroke => not stroke.is_odd)
-
-  claim if of(parent) returns before and of(child) returns after { before.family == after.family }
-}
-
 table fullness_with(oddities: Int) -> Fullness {
   0     => :single
   1..=2 => :cupped

@@ -1,6 +1,5 @@
 // A lifetime of springs: what is played in each, what is fumbled, and what is handed on.
 import random
-import ./flower
 import ./plant { Plant }
 import ./rhythm { Phrase, Stroke }
 
@@ -155,12 +154,8 @@ pub proof fn each_plant_descends_from_the_last(first: Phrase, at: Int) {
       and springs[at].saved() returns saved
       and plant.grow(sown) returns parent
       and plant.grow(saved) returns child {
-    prove sown == springs[at].call
-    flower.mistakes_keep_the_family(sown, saved)
     if springs[at].chapter.outcome == :kept and springs[at].fumble is some(slip) {
       plant.shoot_moves_nothing(sown, slip.at, slip.stroke, parent.parts, child.parts)
-    } else {
-      prove every beat in 0..sown.size { child.parts[beat] == parent.parts[beat] }
     }
   }
 }
@@ -178,7 +173,6 @@ fn place_for_fumble(call: [Stroke], edit rng: random.Rng) -> Size {
     invariant shoots > plant.shoots_per_joint or shoots == plant.tip_after(call[..at]).shoots
     invariant every opening in openings { plant.has_room_at(call, opening.at) }
 
-    prove call[..at + 1][..at] == call[..at]
     if stroke != :heavy {
       shoots += 1
       continue

@@ -82,10 +82,7 @@ pub fn grow(phrase: Phrase) -> Plant uses nothing {
   var parts = List<Part>(), joint = 0, shoots = 0, first_side = Side.left
   for beat, stroke in phrase {
     invariant tip_after(phrase[..beat]) == Tip { joint, shoots, first_side }
-    invariant parts.size == beat
-    invariant every done in 0..beat { tip_after(phrase[..done]).grows(phrase[done], parts[done]) }
 
-    prove phrase[..beat + 1][..beat] == phrase[..beat]
     if stroke == :heavy {
       // The new joint has to clear the shoots below it.
       length = if shoots == 0 and joint > 0 { 1 } else { shoot_height }

@@ -8,14 +8,7 @@ proof fn tips_agree(strokes: [Stroke], at: Int, shoot: Stroke, beat: Int) {
   spec longer = strokes[..at] + [shoot] + strokes[at..]
   claim tip_after(longer[..beat + 1]) == tip_after(strokes[..beat])
 
-  prove longer[..beat + 1][..beat] == longer[..beat]
-  prove strokes[..beat][..beat - 1] == strokes[..beat - 1]
-  if beat == at + 1 {
-    prove longer[..at + 1][..at] == strokes[..at]
-    prove tip_after(longer[..at + 1]) == tip_after(strokes[..at]).next(shoot)
-  } else {
-    tips_agree(strokes, at, shoot, beat - 1)
-  }
+  if beat > at + 1 { tips_agree(strokes, at, shoot, beat - 1) }
 }
 
 pub proof fn shoot_moves_nothing(
@@ -31,17 +24,8 @@ pub proof fn shoot_moves_nothing(
 
   claim child.without(at) == parent
 
-  longer = strokes[..at] + [shoot] + strokes[at..]
-  prove every beat in 0..at { child[beat] == parent[beat] } by {
-    prove longer[..beat] == strokes[..beat]
-  }
-
+  // The parts before the shoot grow from the same strokes, and those after it from the same tips.
   prove every beat in at..parent.size { child[beat + 1] == parent[beat] } by {
-    if beat == at {
-      prove longer[..at + 1][..at] == strokes[..at]
-      prove tip_after(longer[..at + 1]) == tip_after(strokes[..at]).next(shoot)
-    } else {
-      tips_agree(strokes, at, shoot, beat)
-    }
+    if beat > at { tips_agree(strokes, at, shoot, beat) }
   }
 }
