@@ -21,7 +21,7 @@ test "color is printed only where it can be shown" {
 // `none` is a space.
 type Marks = List<Ink?> where it.size <= 60
 
-test "a terminal shows each glyph in its own ink, on the dark ground" (marks: Marks) {
+fn expect_inks_shown(marks: [Ink?]) {
   var canvas = Canvas(marks.size + 1, 1)
   for x, ink in marks {
     if ink is some(color) { canvas.put(Point { x, y: 0 }, '@', color) }
@@ -44,4 +44,12 @@ test "a terminal shows each glyph in its own ink, on the dark ground" (marks: Ma
   }
 
   expect x > marks.size
+}
+
+test "a terminal shows each glyph in its own ink, on the dark ground" (marks: Marks) {
+  expect_inks_shown(marks)
+}
+
+test "no ink runs into the one beside it" {
+  expect_inks_shown([some(each(Ink.all)), some(each(Ink.all))])
 }
