@@ -20,6 +20,10 @@
 7. Nothing ever hides any part of a hammer. In every frame both are seen whole, with the arms that
    hold them and in their own colors. The open question above has the one exception.
 8. A finished packet shows its whole plant.
+9. Nothing ever hides a face, the word for what landed, the label, the advice or the caption.
+10. Every beat of the score is shown, rests included, and leaves its seed in its player's furrow.
+11. A frame is printed over the last only if the window is at least as wide as the packet, and
+    taller. Earlier packets are never printed over.
 
 ## Other rules
 - Every life has the same twelve chapters. A fumble is kept in springs 1, 3, 9, 17, 24 and 31, and
@@ -32,9 +36,10 @@
   gets fuller at one, three and five mistakes.
 - A joint holds six shoots. More climb on a thin runner, which isn't stem.
 - A hammer is in front of the plant, and hides only the spots that it fills. The plant is in front
-  of the sparks and the smiths' bodies.
+  of the sparks, and a low, wide shoot can cover the tip of a smith's hair.
 - She misses beats from spring 17 on. The last blow that she has left is his first mistake.
 - A rhythm needs one blow, and may be any length. Spaces and `|` in it are ignored. A tall plant or
   a long score makes a taller packet, and one that doesn't fit the window scrolls.
+- The window is measured again for every frame. A dumb terminal always scrolls.
 - A mistyped rhythm is asked for again at a terminal. From a pipe or the command line, it ends the
   program with exit code 2. The prompt and all messages go to standard error.
