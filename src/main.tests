@@ -14,6 +14,13 @@ test "the first rhythm may be given as arguments" with scenarios {
   })
 }
 
+test "a dash in a rhythm is a rest, and not the start of an option" with scenarios {
+  with_tool(() => {
+    expect run_command("--packets X -- x").stdout.contains("Maud O . . o ")
+    expect run_command("--packets -xX").stdout.contains("Maud . o O ")
+  })
+}
+
 test "a rhythm that can't be played is refused" with scenarios {
   with_tool(() => {
     hint = "write O for heavy, o for light and . for a rest\n"
