@@ -21,6 +21,44 @@ test "a dash in a rhythm is a rest, and not the start of an option" with scenari
   })
 }
 
+// The pieces that a rhythm may be written in.
+table Scrap | marks: Str {
+  heavy     | "O"
+  light     | "x"
+  dot       | "."
+  dash      | "-"
+  dashes    | "--"
+  mistake   | "v"
+  bar       | "|"
+  gap       | " "
+}
+
+type Scraps = List<Scrap> where it.size <= 8
+
+test "a rhythm grows the same packets from arguments as from the prompt" (
+  before: Scraps,
+  after: Scraps,
+  is_option_last: Bool,
+) with scenarios {
+  with_tool(() => {
+    marks =
+      before.map(scrap => scrap.marks).join("") + "X" + after.map(scrap => scrap.marks).join("")
+    typed = run_command("--packets", input: marks)
+    expect typed.exit_code == 0
+    album = CommandResult { stdout: typed.stdout }
+
+    words = marks.words().map(word => "'{word}'").join(" ")
+    expect run_command("--packets -- {words}") == album
+    expect run_command("--packets '{marks}'") == album
+
+    // As for any command, a `--` ahead of the operands only ends the options.
+    if marks.words().first() != "--" {
+      expect run_command(if is_option_last { "{words} --packets" } else { "--packets {words}" })
+        == album
+    }
+  })
+}
+
 test "a rhythm that can't be played is refused" with scenarios {
   with_tool(() => {
     hint = "write O for heavy, o for light and . for a rest\n"
