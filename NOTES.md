@@ -40,6 +40,9 @@
 - She misses beats from spring 17 on. The last blow that she has left is his first mistake.
 - A rhythm needs one blow, and may be any length. Spaces and `|` in it are ignored. A tall plant or
   a long score makes a taller packet, and one that doesn't fit the window scrolls.
+- An argument that has only a rhythm's marks is part of the rhythm, even if it begins with a dash,
+  as `-xX` and `-v` do. A `--` is two rests, unless it comes ahead of the rhythm, where it only ends
+  the options.
 - The window is measured again for every frame. A dumb terminal always scrolls.
 - A mistyped rhythm is asked for again at a terminal. From a pipe or the command line, it ends the
   program with exit code 2. The prompt and all messages go to standard error.

@@ -17,6 +17,20 @@ data Options {
 
 Options is cli.Cli { rhythm as "RHYTHM" }
 
+// A rest may be written as a dash, which would be taken for the start of an option, so the rhythm's
+// dashes are turned into dots. A `--` ahead of the rhythm still ends the options.
+fn read_options() -> Options {
+  given = Env.args().map(word => "{word}")
+  first = given.find_where(word => rhythm.is_notation(word))
+  words = List.filled_by(given.size, at => {
+    word = given[at]
+    ends_options = word == "--" and at == first
+    if rhythm.is_notation(word) and not ends_options { word.replace("-", ".") } else { word }
+  })
+
+  cli.parse<Options>("anvil", words.map(word => word[..]))
+}
+
 const invitation = """
   SEEDS FROM THE ANVIL
 
@@ -49,7 +63,7 @@ fn first_rhythm(arguments: [Text]) -> rhythm.Phrase {
 }
 
 fn main() -> u8 {
-  options = cli.read<Options>("anvil") catch e { return cli.report(e) }
+  options = read_options() catch e { return cli.report(e) }
   first = first_rhythm(options.rhythm) catch e {
     return match e {
       rhythm.Unplayable(reason) => io.report(2, "anvil: {system.unquoted_line(reason.message())}")

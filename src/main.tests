@@ -21,6 +21,16 @@ test "a dash in a rhythm is a rest, and not the start of an option" with scenari
   })
 }
 
+test "help is still given, and a mistyped option is still called one" with scenarios {
+  with_tool(() => {
+    help = run_command(each("--help", "-h", "X -- x --help"))
+    expect help.exit_code == 0 and help.stdout.starts_with("usage: anvil ")
+
+    refusal = "anvil: unknown option --pakets. Did you mean --packets? (see --help)\n"
+    expect run_command("X --pakets") == CommandResult { exit_code: 2, stderr: refusal }
+  })
+}
+
 // The pieces that a rhythm may be written in.
 table Scrap | marks: Str {
   heavy     | "O"

@@ -41,10 +41,17 @@ fn stroke_marked(mark: Char) -> Stroke? {
 }
 
 // Spaces and bar lines are only there for the reader.
+fn is_spacing(mark: Char) -> Bool { mark.is_space() or mark == '|' }
+
+// Whether this could be part of a rhythm.
+pub fn is_notation(text: Str) -> Bool {
+  text.char_list().all(mark => is_spacing(mark) or stroke_marked(mark) is not none)
+}
+
 pub fn parse(text: Str) -> Phrase {
   var strokes = List<Stroke>()
   for mark in text.chars {
-    if mark.is_space() or mark == '|' { continue }
+    if is_spacing(mark) { continue }
     strokes.push(stroke_marked(mark) else fail Unplayable.unknown_mark(mark))
   }
 
