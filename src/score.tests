@@ -25,6 +25,17 @@ test "the last blow that she has left is his first mistake" (first: Phrase) {
   expect hers[0].stroke == springs[0].fumble?.stroke
 }
 
+test "it's his, even if the first rhythm had the same stroke" {
+  // This is the smith's own phrase in spring 2. His first mistake is another `v`, at the end.
+  springs = life.lifetime(rhythm.parse("O o o O . v O o . O"))
+  expect rhythm.written(springs[1].call) == "O o o O . v O o . O v"
+
+  last = springs[Int(Chapter.last_together)]
+  expect rhythm.written(last.call) == "O o o ? O . v O o . : ~ O v &"
+  hers = call(last).filter(beat => beat.player == :master and beat.stroke != :rest)
+  expect hers.map(beat => beat.at) == [13]
+}
+
 test "the master plays a mistake back only when it's kept" (first: Phrase) {
   for spring in life.lifetime(first) {
     played_back = of(spring).filter(beat => beat.pass == :echo)
