@@ -17,15 +17,26 @@ test "she misses nothing until the seventeenth spring, and more as she ages" (fi
   }
 }
 
-test "the last blow that she has left is his first mistake" (first: Phrase) {
-  springs = life.lifetime(first)
-  last = springs[Int(Chapter.last_together)]
-  hers = call(last).filter(beat => beat.player == :master and beat.stroke != :rest)
-  expect hers.size == 1
-  expect hers[0].stroke == springs[0].fumble?.stroke
+test "she loses her own blows before his, and the last one left is his first mistake" (
+  first: Phrase,
+) {
+  // For each beat of the call, the year when it was his mistake, or none if it was always hers.
+  var years = List<Int?>.filled(first.size, none)
+  for spring in life.lifetime(first) {
+    blows = call(spring).filter(beat => beat.stroke != :rest)
+    played = blows.filter(beat => beat.player == :master).map(beat => years[beat.at])
+    missed = blows.filter(beat => beat.player == :apprentice).map(beat => years[beat.at])
+    expect not missed.has(some(1))
+    if played.has(none) { expect missed.all(year => year is none) }
+    if spring.chapter == :last_together { expect played == [some(1)] }
+
+    if spring.chapter.outcome == :kept and spring.fumble is some(slip) {
+      years.insert(slip.at, spring.chapter.year)
+    }
+  }
 }
 
-test "it's his, even if the first rhythm had the same stroke" {
+test "her last blow is his mistake, even if the first rhythm had the same stroke" {
   // This is the smith's own phrase in spring 2. His first mistake is another `v`, at the end.
   springs = life.lifetime(rhythm.parse("O o o O . v O o . O"))
   expect rhythm.written(springs[1].call) == "O o o O . v O o . O v"
