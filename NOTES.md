@@ -37,7 +37,8 @@
 - A joint holds six shoots. More climb on a thin runner, which isn't stem.
 - A hammer is in front of the plant, and hides only the spots that it fills. The plant is in front
   of the sparks, and a low, wide shoot can cover the tip of a smith's hair.
-- She misses beats from spring 17 on. The last blow that she has left is his first mistake.
+- She misses beats from spring 17 on, her own before his. All of the first rhythm is hers, even an
+  odd stroke. The last blow that she has left is his first mistake.
 - A rhythm needs one blow, and may be any length. Spaces and `|` in it are ignored. A tall plant or
   a long score makes a taller packet, and one that doesn't fit the window scrolls.
 - An argument that has only a rhythm's marks is part of the rhythm, even if it begins with a dash,

@@ -25,7 +25,8 @@ pub table Chapter | year: Int | outcome: Outcome {
 // An odd stroke, which slips in before beat `at` of the phrase.
 pub data Fumble { at: Size, stroke: Stroke } where stroke.is_odd
 
-pub data Mistake { stroke: Stroke, year: Int }
+// `at` is its place in the phrase. Its stroke doesn't tell, since the first rhythm may have it too.
+pub data Mistake { stroke: Stroke, year: Int, at: Size }
 
 // `inherited` lists the mistakes that have become part of the call, oldest first.
 pub data Spring { chapter: Chapter, call: Phrase, fumble: Fumble?, inherited: List<Mistake> }
@@ -64,15 +65,26 @@ pub fn Spring.kept_mistake(self) -> Mistake? {
   // A mistake is a fumble that was kept, and every fumble that's kept is one.
   claim (result is not none) == (@chapter.outcome == :kept and @fumble is not none)
   claim if result is some(mistake) and @fumble is some(slip) {
-    mistake.stroke == slip.stroke and mistake.year == @chapter.year
+    mistake.stroke == slip.stroke and mistake.year == @chapter.year and mistake.at == slip.at
   }
 
   slip = try @fumble
   if @chapter.outcome == :kept {
-    Mistake { stroke: slip.stroke, year: @chapter.year }
+    Mistake { stroke: slip.stroke, year: @chapter.year, at: slip.at }
   } else {
     none
   }
+}
+
+// The mistakes in the saved phrase. A new one moves those that come after it along by a beat.
+fn Spring.handed_down(self) -> List<Mistake> {
+  newest = @kept_mistake() else return @inherited
+  moved = @inherited.map(mistake => Mistake {
+    ..mistake,
+    at: if mistake.at < newest.at { mistake.at } else { mistake.at + 1 },
+  })
+
+  moved + [newest]
 }
 
 spec fn plain_strokes(phrase: [Stroke]) -> [Stroke] { phrase.filter(stroke => not stroke.is_odd) }
@@ -120,7 +132,7 @@ pub fn lifetime(first: Phrase) -> List<Spring> uses nothing {
 
     spring = Spring { chapter, call: copy call, fumble, inherited: copy inherited }
     call = spring.saved()
-    if spring.kept_mistake() is some(mistake) { inherited.push(mistake) }
+    inherited = spring.handed_down()
     springs.push(spring)
   }
 

@@ -118,16 +118,15 @@ fn missed_blows(spring: Spring) -> Set<Int> {
   claim if not (17 <= spring.chapter.year <= 30) { result.is_empty() }
 
   dearest = spring.inherited.first() else return Set()
-  remembered = spring.call.find(dearest.stroke)
   var blows = List<Int>()
   for at, stroke in spring.call {
     invariant every blow in blows { 0 <= blow < at and spring.call[blow] != :rest }
 
-    if stroke != :rest and at != remembered { blows.push(at) }
+    if stroke != :rest and at != dearest.at { blows.push(at) }
   }
 
   var rng = random.new(rhythm.seed(spring.call))
   rng.shuffle(edit blows)
-  blows.sort_by(at => spring.call[at].is_odd)
+  blows.sort_by(at => spring.inherited.any(mistake => mistake.at == at))
   Set.of(blows[..(blows.size * percent_missed(spring.chapter)).ceil_div(100)])
 }
