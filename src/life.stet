@@ -78,6 +78,8 @@ pub fn Spring.kept_mistake(self) -> Mistake? {
 
 // The mistakes in the saved phrase. A new one moves those that come after it along by a beat.
 fn Spring.handed_down(self) -> List<Mistake> {
+  claim if are_in_place(@inherited, @call) { are_in_place(result, @saved()) }
+
   newest = @kept_mistake() else return @inherited
   moved = @inherited.map(mistake => Mistake {
     ..mistake,
@@ -85,6 +87,12 @@ fn Spring.handed_down(self) -> List<Mistake> {
   })
 
   moved + [newest]
+}
+
+spec fn are_in_place(mistakes: [Mistake], phrase: [Stroke]) -> Bool {
+  every mistake in mistakes {
+    mistake.at < phrase.size and phrase[mistake.at] == mistake.stroke
+  }
 }
 
 spec fn plain_strokes(phrase: [Stroke]) -> [Stroke] { phrase.filter(stroke => not stroke.is_odd) }
@@ -100,6 +108,9 @@ pub fn lifetime(first: Phrase) -> List<Spring> uses nothing {
       if result[earlier].kept_mistake() is some(mistake) { result[later].call.has(mistake.stroke) }
     }
   }
+
+  // The call has each inherited mistake's stroke at that mistake's place.
+  claim every spring in result { are_in_place(spring.inherited, spring.call) }
 
   // However many mistakes join it, the first rhythm is still there, whole and in order.
   claim every spring in result { plain_strokes(spring.call) == plain_strokes(first) }
@@ -123,6 +134,7 @@ pub fn lifetime(first: Phrase) -> List<Spring> uses nothing {
   for count, chapter in Chapter.all {
     invariant springs.size == count
     invariant if count == 0 { call == first } else { springs[0].call == first }
+    invariant are_in_place(inherited, call)
 
     var fumble: Fumble? = none
     if chapter.outcome != :faultless {

@@ -63,6 +63,11 @@ pub fn of(spring: Spring) -> List<Beat> {
     }
   }
 
+  // She always plays his first mistake herself.
+  claim every at in 0..spring.call.size {
+    if spring.inherited.first()?.at == at { result[at].player == :master }
+  }
+
   call(spring) + answer(spring) + echo(spring)
 }
 
@@ -116,11 +121,14 @@ table percent_missed(chapter: Chapter) -> Int {
 fn missed_blows(spring: Spring) -> Set<Int> {
   claim every at in result { 0 <= at < spring.call.size and spring.call[at] != :rest }
   claim if not (17 <= spring.chapter.year <= 30) { result.is_empty() }
+  claim if spring.inherited.first() is some(dearest) { not result.has(dearest.at) }
 
   dearest = spring.inherited.first() else return Set()
   var blows = List<Int>()
   for at, stroke in spring.call {
-    invariant every blow in blows { 0 <= blow < at and spring.call[blow] != :rest }
+    invariant every blow in blows {
+      0 <= blow < at and spring.call[blow] != :rest and blow != dearest.at
+    }
 
     if stroke != :rest and at != dearest.at { blows.push(at) }
   }
