@@ -409,6 +409,19 @@ test "a window that's too narrow is pointed out" with scenarios {
   })
 }
 
+test "that warning can still be read two seconds later" with scenarios {
+  with_tool(() => {
+    show = start_command("", has_terminal: true)
+    show.resize(70, 24)
+    show.type_text("\n")
+    _ = tasks.sleep(2s)
+    var pane = tui.Pane.new(70, 24, 0)
+    _ = pane.push(show.terminal_output().bytes)
+    expect pane.frame(0).text().contains("widen this window")
+    show.signal(:kill)
+  })
+}
+
 const light_start_packets: [u8] = embed "golden/light_start.txt"
 const long_rests_packets: [u8] = embed "golden/long_rests.txt"
 
