@@ -409,16 +409,29 @@ test "a window that's too narrow is pointed out" with scenarios {
   })
 }
 
+fn expect_warning_readable(arguments: Str, columns: Int, rows: Int) {
+  show = start_command(arguments, has_terminal: true)
+  show.resize(columns, rows)
+  show.type_text("\n")
+  _ = tasks.sleep(2s)
+  var pane = tui.Pane.new(columns, rows, 0)
+  _ = pane.push(show.terminal_output().bytes)
+
+  // The warning may have wrapped anywhere.
+  seen = pane.frame(0).text().words().list().join("")
+  expect seen.contains("apacketis79columnswide,sowidenthiswindow")
+  show.signal(:kill)
+}
+
 test "that warning can still be read two seconds later" with scenarios {
+  with_tool(() => expect_warning_readable("", 70, 24))
+}
+
+test "it can be read in narrow windows of many sizes, however the packets are played"
+    with scenarios {
   with_tool(() => {
-    show = start_command("", has_terminal: true)
-    show.resize(70, 24)
-    show.type_text("\n")
-    _ = tasks.sleep(2s)
-    var pane = tui.Pane.new(70, 24, 0)
-    _ = pane.push(show.terminal_output().bytes)
-    expect pane.frame(0).text().contains("widen this window")
-    show.signal(:kill)
+    arguments = each("", "--packets", "--scroll", "--tempo 6000")
+    expect_warning_readable(arguments, each(20, 40, 78), each(8, 24, 60))
   })
 }
 
