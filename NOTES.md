@@ -44,6 +44,7 @@
 - An argument that has only a rhythm's marks is part of the rhythm, even if it begins with a dash,
   as `-xX` and `-v` do. A `--` is two rests, unless it comes ahead of the rhythm, where it only ends
   the options.
+- In a window that's too narrow, a warning stays for four seconds, and then the packets play anyway.
 - The window is measured again for every frame. A dumb terminal always scrolls.
 - A mistyped rhythm is asked for again at a terminal. From a pipe or the command line, it ends the
   program with exit code 2. The prompt and all messages go to standard error.

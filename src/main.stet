@@ -81,6 +81,7 @@ fn main() -> u8 {
       and Terminal.is_terminal(:output)
       and columns < packet.width {
     io.print_error("anvil: a packet is {packet.width} columns wide, so widen this window")
+    _ = Timer.sleep(4s)  // The first packet will wrap, and push this off the top.
   }
 
   for shown in packet.packets(life.lifetime(first)) {

@@ -404,7 +404,7 @@ test "a window that's too narrow is pointed out" with scenarios {
     show = start_command("--packets", has_terminal: true)
     show.resize(60, 24)
     show.type_text("\n")
-    expect show.wait_for_exit(1s) == 0
+    expect show.wait_for_exit(3.5s) is none and show.wait_for_exit(1s) == 0
     expect show.terminal_output().contains("widen this window")
   })
 }
