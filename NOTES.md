@@ -6,6 +6,13 @@
   But the owner also asked that all 700 frames of the smith's own rhythm stay as they are, and 26 of
   them have it, so it has been left, for every rhythm. If it may move, shift it in
   `smiths.draw_sound`, drop the exception in film.tests, and renew the checksums in test/run.sh.
+- Should keys be silenced while a spring plays? The terminal echoes them, so each Enter moves the
+  packet down a line, and leaves a spare copy of its top border in the scrollback. Silencing them
+  means taking over the keyboard, and the spec asks for a program that reads whole lines.
+- Should a smith's hair be in front of the plant? A low, wide shoot covers one cell of it, as with
+  `......O`. The other way round, a finished packet wouldn't show its whole plant (rule 8).
+- Should the time to draw a frame come out of its hold? It's added today, so 300 beats play about 1%
+  under the tempo, and 3,000 beats about 40% under.
 
 ## Rules that must always hold
 1. The same phrase always grows the same plant: heavy strokes lengthen the stem, light ones open
@@ -46,5 +53,6 @@
   the options.
 - In a window that's too narrow, a warning stays for four seconds, and then the packets play anyway.
 - The window is measured again for every frame. A dumb terminal always scrolls.
+- Only the first line of piped input is the rhythm, and a blank one means the smith's own.
 - A mistyped rhythm is asked for again at a terminal. From a pipe or the command line, it ends the
   program with exit code 2. The prompt and all messages go to standard error.
