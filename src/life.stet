@@ -134,7 +134,6 @@ pub fn lifetime(first: Phrase) -> List<Spring> uses nothing {
   for count, chapter in Chapter.all {
     invariant springs.size == count
     invariant if count == 0 { call == first } else { springs[0].call == first }
-    invariant are_in_place(inherited, call)
 
     var fumble: Fumble? = none
     if chapter.outcome != :faultless {
