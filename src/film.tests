@@ -304,6 +304,12 @@ test "a hammer that swings among low shoots is in front of them" {
   expect excerpt("o o O .", :newcomer, 46, 12, 26, 28) == "─┃╮"
 }
 
+test "the word for a rest stands beside the master's whole hammer" {
+  expect excerpt("O o o O . O o . O", :arrival, 11, 17, 27, 35) == "▀▀▀(rest)"
+  expect excerpt("O o o O . O o . O", :newcomer, 19, 17, 27, 35) == "▀▀▀(rest)"
+  expect excerpt("X..X..X...X.X...", :arrival, 5, 18, 27, 35) == "▀▀▀(rest)"
+}
+
 test "a phrase grows the same plant, whether it's inherited or supplied" (first: ShortPhrase) {
   late = packet_for(first, :spectacles)
   expect printed_plant(packet_for(first, :first_miss), :finished) == printed_plant(late, :finished)

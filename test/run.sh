@@ -10,11 +10,20 @@ grep -qF 'Type the first rhythm' prompt
 grep -qF 'Maud O o . O' given
 grep -qF 'every old mistake in its place' given
 
-# Every frame of the smith's own rhythm stays as it is, both plain and in color.
-"$PROGRAM" 'O o o O . O o . O' > hers
-test "$(grep -c 'SEEDS FROM THE ANVIL' hers)" = 700
-test "$(cksum < hers)" = '3005831538 1888177'
-test "$("$PROGRAM" --color 'O o o O . O o . O' | cksum)" = '1880325022 5237177'
+prints() {
+  checksum=$1
+  shift
+  test "$("$PROGRAM" "$@" | cksum)" = "$checksum" || { echo "wrong output for: $*" >&2; exit 1; }
+}
+
+# Every frame of these lives stays as it is, both plain and in color. The first is the smith's own.
+test "$("$PROGRAM" 'O o o O . O o . O' | grep -c 'SEEDS FROM THE ANVIL')" = 700
+prints '1884160354 1888229' 'O o o O . O o . O'
+prints '289127916 5237229' --color 'O o o O . O o . O'
+prints '1874076879 961729' 'O .'
+prints '1493046540 2587150' --color 'O .'
+prints '3296197963 2995501' 'X..X..X...X.X...'
+prints '1096401823 8215852' --color 'X..X..X...X.X...'
 
 # There's no limit on a rhythm's length. This one has 30,000 beats.
 long=$(yes 'Oo.' | head -n 10000 | tr -d '\n')
