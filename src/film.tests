@@ -127,16 +127,7 @@ test "every frame shows both hammers whole, and the plant wherever no hammer is"
   for frame in frames(shown) {
     seen = draw(shown, frame)
     hammers = hammers_alone(shown, frame)
-    if cue_in(shown, frame) is some(now)
-        and now.phase == :land
-        and now.beat.player == :master
-        and now.beat.stroke == :rest {
-      // This is the one exception, and the open question in NOTES.md.
-      bracket = shown.root().moved(-11, 2)
-      expect hidden(hammers, seen) == [bracket] and seen.rows[bracket.y][bracket.x].glyph == '('
-    } else {
-      expect hidden(hammers, seen) == []
-    }
+    expect hidden(hammers, seen) == []
 
     covered = hidden(plant_alone(shown, frame), seen)
     expect covered.all(spot => hammers.rows[spot.y][spot.x].glyph != ' ')
@@ -211,11 +202,33 @@ fn expect_word_seen(shown: Packet, frame: Frame, seen: Canvas) {
   Cue { beat, phase: :land } = cue_in(shown, frame) else return
   word = viewer.word_for(beat.stroke)
   center = if beat.player == :master { -8 } else { 8 }
-  start = shown.root().moved(center - word.size / 2, 2)
+  is_master_resting = beat.player == :master and beat.stroke == :rest
+  start = shown.root().moved(center - word.size / 2 + if is_master_resting { 1 } else { 0 }, 2)
   if beat.pass == :call and beat.player == :apprentice {
     expect_written(seen, start, word.lower_ascii(), :ash)
   } else {
     expect_written(seen, start, word, if beat.stroke == :heavy { :yellow_hot } else { :paper })
+  }
+}
+
+// The poses and the word follow from the stroke, its player and whether it's a fill. The first loop
+// checks that this life has every such beat that can be played.
+test "no stroke hides a hammer or its own word, whoever plays it, in any spring" {
+  album = packet.packets(life.lifetime(rhythm.parse("Oo.!:*v~?^&")))
+  beats = album.flat_map(shown => copy shown.drill.beats)
+  for stroke in Stroke.all {
+    played = beats.filter(beat => beat.stroke == stroke)
+    expect played.any(beat => beat.player == :master)
+    expect played.any(beat => beat.player == :apprentice and not gesture.is_fill(beat))
+    expect played.any(beat => gesture.is_fill(beat)) == (stroke != :rest)
+  }
+
+  for shown in album {
+    for frame in frames(shown) {
+      seen = draw(shown, frame)
+      expect hidden(hammers_alone(shown, frame), seen) == []
+      expect_word_seen(shown, frame, seen)
+    }
   }
 }
 
