@@ -1,11 +1,6 @@
 # Notes
 
 ## Open questions
-- May the word `(rest)` move one column to the right? When the master rests, its `(` covers the tip
-  of the head of her lowered hammer: `▀▀(rest)`, where the whole head is `▀▀▀`. That breaks rule 7.
-  But the owner also asked that all 700 frames of the smith's own rhythm stay as they are, and 26 of
-  them have it, so it has been left, for every rhythm. If it may move, shift it in
-  `smiths.draw_sound`, drop the exception in film.tests, and renew the checksums in test/run.sh.
 - Should keys be silenced while a spring plays? The terminal echoes them, so each Enter moves the
   packet down a line, and leaves a spare copy of its top border in the scrollback. Silencing them
   means taking over the keyboard, and the spec asks for a program that reads whole lines.
@@ -25,7 +20,7 @@
 5. No beat is lost when she misses it. He fills it with the stroke that she would have played.
 6. The new apprentice is taught the first rhythm, with every mistake that was ever kept.
 7. Nothing ever hides any part of a hammer. In every frame both are seen whole, with the arms that
-   hold them and in their own colors. The open question above has the one exception.
+   hold them and in their own colors.
 8. A finished packet shows its whole plant.
 9. Nothing ever hides a face, the word for what landed, the label, the advice or the caption.
 10. Every beat of the score is shown, rests included, and leaves its seed in its player's furrow.
@@ -44,6 +39,8 @@
 - A joint holds six shoots. More climb on a thin runner, which isn't stem.
 - A hammer is in front of the plant, and hides only the spots that it fills. The plant is in front
   of the sparks, and a low, wide shoot can cover the tip of a smith's hair.
+- The word `(rest)` stands right beside its player's lowered hammer, on the anvil's side: `▀▀▀(rest)`
+  for the master, and `(rest)▀▀▀` for the apprentice.
 - She misses beats from spring 17 on, her own before his. All of the first rhythm is hers, even an
   odd stroke. The last blow that she has left is his first mistake.
 - A rhythm needs one blow, and may be any length. Spaces and `|` in it are ignored. A tall plant or

@@ -143,9 +143,17 @@ fn draw_sparks(edit canvas: Canvas, floor: Point, beat: Beat) {
   canvas.stamp(foot, side, sparks(beat.stroke), :yellow_hot)
 }
 
+// Where a word is centered, in columns to the right of the stem. A rest's word shares its row with
+// the head of its player's lowered hammer, and has to stand clear of that on both sides.
+table word_column(player: Player, stroke: Stroke) -> Int {
+  :master     | :rest => -hammer_column
+  :master     | _     => -(hammer_column + 1)
+  :apprentice | _     => hammer_column + 1
+}
+
 // He fills her beats as softly as the stroke allows.
 fn draw_sound(edit canvas: Canvas, floor: Point, beat: Beat) {
-  below_hammer = floor.moved(side_of(beat.player).sign * (hammer_column + 1), -1)
+  below_hammer = floor.moved(word_column(beat.player, beat.stroke), -1)
   word = gesture.sound(beat.stroke)
   if gesture.is_fill(beat) {
     canvas.write_centered(below_hammer, word.lower_ascii(), :ash)
