@@ -46,8 +46,7 @@
 - A rhythm needs one blow, and may be any length. Spaces and `|` in it are ignored. A tall plant or
   a long score makes a taller packet, and one that doesn't fit the window scrolls.
 - An argument that has only a rhythm's marks is part of the rhythm, even if it begins with a dash,
-  as `-xX` and `-v` do. A `--` is two rests, unless it comes ahead of the rhythm, where it only ends
-  the options.
+  as `-xX` and `-v` do.
 - In a window that's too narrow, a warning stays for four seconds, and then the packets play anyway.
 - The window is measured again for every frame. A dumb terminal always scrolls.
 - Only the first line of piped input is the rhythm, and a blank one means the smith's own.

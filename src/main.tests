@@ -21,6 +21,16 @@ test "a dash in a rhythm is a rest, and not the start of an option" with scenari
   })
 }
 
+test "a -- ahead of the rhythm only ends the options, and dots or quotes begin with two rests"
+    with scenarios {
+  with_tool(() => {
+    expect run_command("--packets -- X x") == run_command("--packets Oo")
+
+    rested = run_command("--packets {each(".. X x", "'-- X x'")}")
+    expect rested.exit_code == 0 and rested.stdout.contains("Maud . . O o ")
+  })
+}
+
 test "help is still given, and a mistyped option is still called one" with scenarios {
   with_tool(() => {
     help = run_command(each("--help", "-h", "X -- x --help"))

@@ -13,7 +13,8 @@ grep -qF 'every old mistake in its place' given
 prints() {
   checksum=$1
   shift
-  test "$("$PROGRAM" "$@" | cksum)" = "$checksum" || { echo "wrong output for: $*" >&2; exit 1; }
+  "$PROGRAM" "$@" > printed
+  test "$(cksum < printed)" = "$checksum" || { echo "wrong output for: $*" >&2; exit 1; }
 }
 
 # Every frame of these lives stays as it is, both plain and in color. The first is the smith's own.
@@ -24,6 +25,12 @@ prints '1874076879 961729' 'O .'
 prints '1493046540 2587150' --color 'O .'
 prints '3296197963 2995501' 'X..X..X...X.X...'
 prints '1096401823 8215852' --color 'X..X..X...X.X...'
+
+# So do these finished packets. In the last, a low shoot is in front of a smith's hair.
+prints '499879908 30610' --packets X -- x
+prints '755113183 30229' --packets -- X x
+echo '-- X x' | prints '3511277636 30890' --packets
+prints '1583292740 31000' --packets ......O
 
 # There's no limit on a rhythm's length. This one has 30,000 beats.
 long=$(yes 'Oo.' | head -n 10000 | tr -d '\n')
