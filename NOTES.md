@@ -1,14 +1,5 @@
 # Notes
 
-## Open questions
-- Should keys be silenced while a spring plays? The terminal echoes them, so each Enter moves the
-  packet down a line, and leaves a spare copy of its top border in the scrollback. Silencing them
-  means taking over the keyboard, and the spec asks for a program that reads whole lines.
-- Should a smith's hair be in front of the plant? A low, wide shoot covers one cell of it, as with
-  `......O`. The other way round, a finished packet wouldn't show its whole plant (rule 8).
-- Should the time to draw a frame come out of its hold? It's added today, so 300 beats play about 1%
-  under the tempo, and 3,000 beats about 40% under.
-
 ## Rules that must always hold
 1. The same phrase always grows the same plant: heavy strokes lengthen the stem, light ones open
    leaves, and rests curl into tendrils.
