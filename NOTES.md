@@ -3,13 +3,13 @@
 ## Rules that must always hold
 1. The same phrase always grows the same plant: heavy strokes lengthen the stem, light ones open
    leaves, and rests curl into tendrils.
-2. Each packet visibly descends from the last. All of last spring's plant is still there, and a
-   mistake that she liked has been added to it.
+2. However many lives go by, each packet visibly descends from the last. All of last spring's plant
+   is still there, and a mistake that the master liked has been added to it.
 3. The hammers never land together.
 4. The rhythm reads in silence, and without color: the beats are evenly spaced, and a heavy blow, a
    light one and a rest each look different.
-5. No beat is lost when she misses it. He fills it with the stroke that she would have played.
-6. The new apprentice is taught the first rhythm, with every mistake that was ever kept.
+5. No beat is lost when the master misses it. The apprentice fills it with the same stroke.
+6. Each newcomer is taught the first rhythm, with every mistake that was ever kept.
 7. Nothing ever hides any part of a hammer. In every frame both are seen whole, with the arms that
    hold them and in their own colors.
 8. A finished packet shows its whole plant.
@@ -17,12 +17,25 @@
 10. Every beat of the score is shown, rests included, and leaves its seed in its player's furrow.
 11. A frame is printed over the last only if the window is at least as wide as the packet, and
     taller. Earlier packets are never printed over.
+12. A spring is the same, frame for frame, whichever span it's played in.
+13. No two varieties in a line share a name.
+14. The two at the anvil can always be told apart without color.
 
 ## Other rules
-- Every life has the same twelve chapters. A fumble is kept in springs 1, 3, 9, 17, 24 and 31, and
-  dropped in 2 and 10. The first rhythm decides which fumbles they are, where they fall, and the
-  wording of names and advice.
-- A fumble is one extra stroke, and no kind of fumble is made twice in a life.
+- A line has ten lives, and a newcomer's spring both ends one and begins the next. Every life has
+  packets in its years 1, 2, 3, 4, 9, 10, 17, 18, 24, 25, 30 and 31. A fumble is kept in years 1, 3,
+  9, 17, 24 and 31, and dropped in 2 and 10. The first rhythm decides which fumbles they are, where
+  they fall, and the wording of names and advice.
+- A fumble is one extra stroke, and no kind of fumble is made twice in a life, counting both ends.
+- The old apprentice is the next master, on the left. Masters wear spectacles from year 18 of a life,
+  and sit from year 25. Only men grow beards. The pear tree stays grown.
+- A newcomer's spring shows the last master's things on the stool, in that master's color.
+- Springs 32 to 61 have their own advice, opening lines and verdicts. After that, a life has the
+  wording of the life before last, with its own people's names.
+- A variety is named for its newest mistake. Each kind of mistake has four names in a line. The last
+  three then come round again with a number, as in 'Ding Dong 2'.
+- The label lists the newest five inherited mistakes, oldest first, with their true years. A line
+  below them counts any others, as `and 1 older`.
 - A packet is named for the phrase that is called on it. It ends by showing the plant of the phrase
   that is saved, so a kept mistake flowers one spring before its variety gets a packet.
 - A flower's family comes from the phrase's plain strokes. Each mistake shifts its color, and it
@@ -32,10 +45,14 @@
   of the sparks, and a low, wide shoot can cover the tip of a smith's hair.
 - The word `(rest)` stands right beside its player's lowered hammer, on the anvil's side: `▀▀▀(rest)`
   for the master, and `(rest)▀▀▀` for the apprentice.
-- She misses beats from spring 17 on, her own before his. All of the first rhythm is hers, even an
-  odd stroke. The last blow that she has left is his first mistake.
+- The master misses blows in years 17 to 30 of each life, and this apprentice's mistakes go last.
+  The first rhythm and earlier apprentices' mistakes count as the master's own, whatever their marks.
+  The last blow left is this apprentice's first mistake.
 - A rhythm needs one blow, and may be any length. Spaces and `|` in it are ignored. A tall plant or
   a long score makes a taller packet, and one that doesn't fit the window scrolls.
+- `--springs` takes one year or one span, in digits, from 1 to 301. Any other form, a missing value
+  or a second `--springs` is refused with the option's limits. A span with no packet is refused with
+  the nearest springs that have one. Both exit with code 2, before a rhythm is asked for or read.
 - An argument that has only a rhythm's marks is part of the rhythm, even if it begins with a dash,
   as `-xX` and `-v` do.
 - In a window that's too narrow, a warning stays for four seconds, and then the packets play anyway.
