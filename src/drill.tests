@@ -24,7 +24,7 @@ fn read_seeds(lines: [Text]) -> Text {
 }
 
 fn expect_every_beat_sown(first: Phrase) {
-  for spring in life.lifetime(first) {
+  for spring in life.line(first) {
     drill = Drill(score.of(spring))
     seeds = read_seeds(sown(drill, drill.beats.size))
     played = rhythm.written(spring.call + spring.answer()).replace(" ", "")
@@ -41,6 +41,6 @@ test "a long rhythm goes on in more furrows" {
 }
 
 test "the furrow lies open ahead of the last seed" {
-  drill = Drill(score.of(life.lifetime(rhythm.parse("Oo."))[0]))
+  drill = Drill(score.of(life.line(rhythm.parse("Oo."))[0]))
   expect sown(drill, 4).map(line => line.replace("╌", "")) == ["She  O o .     ", "He           O "]
 }

@@ -51,7 +51,7 @@ pub fn frames(packet: Packet) -> List<Frame> {
   spring = packet.spring
   var made: List<Frame> = [:opening]
   made += playing(packet, :call) + [Frame.breathing] + playing(packet, :answer)
-  match spring.chapter.outcome {
+  match spring.date.chapter.outcome {
     :faultless => {}
     :dropped => made += [Frame.pondering, Frame.wilting]
     :kept => made += [Frame.pondering] + playing(packet, :echo)
@@ -152,7 +152,7 @@ pub fn draw(packet: Packet, frame: Frame) -> Canvas {
   // The drill shows the score so far, and nothing is drawn over its seeds.
   claim packet.drill.is_shown(result, packet.drill_corner(), seeds_sown(packet, frame))
 
-  chapter = packet.spring.chapter
+  chapter = packet.spring.date.chapter
   played = landed(packet, frame)
   cue: Cue? = if frame is :playing(at, phase) {
     Cue { beat: packet.drill.beats[at], phase }
@@ -231,7 +231,11 @@ fn is_judged(packet: Packet, frame: Frame) -> Bool {
 // The master's, and then the apprentice's.
 fn faces(packet: Packet, frame: Frame, played: [Beat]) -> List<Face> {
   if is_judged(packet, frame) {
-    return if packet.spring.chapter.outcome == :dropped { [:stern, :calm] } else { [:glad, :glad] }
+    return if packet.spring.date.chapter.outcome == :dropped {
+      [:stern, :calm]
+    } else {
+      [:glad, :glad]
+    }
   }
 
   if frame == :pondering { return [:stern, :wincing] }
@@ -239,7 +243,7 @@ fn faces(packet: Packet, frame: Frame, played: [Beat]) -> List<Face> {
 }
 
 fn caption(packet: Packet, frame: Frame, played: [Beat]) -> Text {
-  chapter = packet.spring.chapter
+  chapter = packet.spring.date.chapter
   if frame == :opening { return story.opening(chapter) }
   if is_judged(packet, frame) { return story.verdict(chapter) }
   if packet.spring.fumble is some(slip) and has_fumbled(packet, played) {

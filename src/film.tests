@@ -9,7 +9,7 @@ import ./viewer { Played }
 type ShortPhrase = Phrase where it.size <= 40
 
 fn packet_for(first: Phrase, chapter: Chapter) -> Packet {
-  packet.packets(life.lifetime(first))[Int(chapter)]
+  packet.packets(life.line(first)[..12])[Int(chapter)]
 }
 
 fn plant_alone(shown: Packet, frame: Frame) -> Canvas {
@@ -135,7 +135,7 @@ test "every frame shows both hammers whole, and the plant wherever no hammer is"
 }
 
 test "a finished packet shows its whole plant" (first: Phrase) {
-  for shown in packet.packets(life.lifetime(first)) {
+  for shown in packet.packets(life.line(first)[..12]) {
     expect hidden(plant_alone(shown, :finished), draw(shown, :finished)) == []
   }
 }
@@ -164,7 +164,7 @@ fn expected_eyes(shown: Packet, frame: Frame) -> List<Text> {
     } else {
       ["oo", "oo"]
     }
-    else => if shown.spring.chapter.outcome == :dropped { ["--", "oo"] } else { ["^^", "^^"] }
+    else => if shown.spring.date.chapter.outcome == :dropped { ["--", "oo"] } else { ["^^", "^^"] }
   }
 
   now = cue else return eyes
@@ -176,7 +176,7 @@ fn expected_eyes(shown: Packet, frame: Frame) -> List<Text> {
 }
 
 fn expect_smiths_seen(shown: Packet, frame: Frame, seen: Canvas) {
-  chapter = shown.spring.chapter
+  chapter = shown.spring.date.chapter
   for player, eyes in expected_eyes(shown, frame) {
     pair = eyes.char_list()
     nose = if player == 0 and 18 <= chapter.year <= 30 { '=' } else { '.' }
@@ -214,7 +214,7 @@ fn expect_word_seen(shown: Packet, frame: Frame, seen: Canvas) {
 // The poses and the word follow from the stroke, its player and whether it's a fill. The first loop
 // checks that this life has every such beat that can be played.
 test "no stroke hides a hammer or its own word, whoever plays it, in any spring" {
-  album = packet.packets(life.lifetime(rhythm.parse("Oo.!:*v~?^&")))
+  album = packet.packets(life.line(rhythm.parse("Oo.!:*v~?^&"))[..12])
   beats = album.flat_map(shown => copy shown.drill.beats)
   for stroke in Stroke.all {
     played = beats.filter(beat => beat.stroke == stroke)
@@ -254,12 +254,12 @@ fn expect_panels_seen(album: [Packet], at: Int, frame: Frame, seen: Canvas) {
   shown = album[at]
   spring = shown.spring
   sheet = viewer.sheet(seen.lines(:plain))
-  expect sheet.year() == spring.chapter.year
+  expect sheet.year() == spring.date.chapter.year
   expect List.filled_by(10, row => sheet.label(2 + row)) == expected_label(album, at)
 
   expect sheet.advice(2) == "HOW TO SOW"
   expect List.filled_by(7, row => sheet.advice(3 + row)).join(" ").trim()
-    == catalog.advice(spring.chapter, spring.call)
+    == catalog.advice(spring.date.chapter, spring.call)
 
   announced = [sheet.advice(10), sheet.advice(11)]
   if frame == :finished and spring.kept_mistake() is some(mistake) {
@@ -270,7 +270,7 @@ fn expect_panels_seen(album: [Packet], at: Int, frame: Frame, seen: Canvas) {
 
   expect sheet.text(sheet.rows.size - 2, 2, 77).trim()
     == caption(shown, frame, landed(shown, frame))
-  names = if spring.chapter == :newcomer { ["Tam  ", "Wren "] } else { ["Maud ", "Tam  "] }
+  names = if spring.date.chapter == :newcomer { ["Tam  ", "Wren "] } else { ["Maud ", "Tam  "] }
   for row in 0..sheet.rows.size - 2 - (sheet.anvil + 4) {
     expect sheet.text(sheet.anvil + 4 + row, 3, 8) == names[row % 2]
   }
@@ -280,7 +280,7 @@ fn expect_panels_seen(album: [Packet], at: Int, frame: Frame, seen: Canvas) {
 }
 
 fn expect_nothing_hidden(first: Phrase, chapter: Chapter) {
-  album = packet.packets(life.lifetime(first))
+  album = packet.packets(life.line(first)[..12])
   shown = album[Int(chapter)]
   for frame in frames(shown) {
     seen = draw(shown, frame)

@@ -1,4 +1,5 @@
-// A lifetime of springs: what is played in each, what is fumbled, and what is handed on.
+// A line of springs, life after life: what is played in each, what is fumbled, and what is handed
+// on.
 import random
 import ./plant { Plant }
 import ./rhythm { Phrase, Stroke }
@@ -22,14 +23,34 @@ pub table Chapter | year: Int | outcome: Outcome {
   newcomer        | 31        | :kept
 }
 
+pub const lives = 10
+pub type Life = Int where 1 <= it <= lives
+
+// A newcomer's spring is also the first of the next life, so only the first life has an arrival.
+pub data Date { life: Life, chapter: Chapter } where chapter != :arrival or life == 1
+
+// The year when this life's apprentice came.
+pub fn Date.first_year(self) -> Int { 1 + 30 * (@life - 1) }
+
+pub fn Date.year(self) -> Int { @first_year() + @chapter.year - 1 }
+
+// Every spring that has a packet, in order.
+pub const dates: List<Date> = List.filled_by(1 + 11 * lives, at => {
+  if at == 0 {
+    Date { life: 1, chapter: :arrival }
+  } else {
+    Date { life: 1 + (at - 1) / 11, chapter: Chapter.all[1 + (at - 1) % 11] }
+  }
+})
+
 // An odd stroke, which slips in before beat `at` of the phrase.
 pub data Fumble { at: Size, stroke: Stroke } where stroke.is_odd
 
-// `at` is its place in the phrase. Its stroke doesn't tell, since the first rhythm may have it too.
+// `at` is its place in the phrase. Its stroke doesn't tell, since older beats may have it too.
 pub data Mistake { stroke: Stroke, year: Int, at: Size }
 
 // `inherited` lists the mistakes that have become part of the call, oldest first.
-pub data Spring { chapter: Chapter, call: Phrase, fumble: Fumble?, inherited: List<Mistake> }
+pub data Spring { date: Date, call: Phrase, fumble: Fumble?, inherited: List<Mistake> }
   where if fumble is some(slip) { slip.at <= call.size }
 
 // What the apprentice plays: the call, with the fumble in it if there is one.
@@ -48,7 +69,7 @@ pub fn Spring.answer(self) -> Phrase {
 // The phrase that is saved as seed for the next spring.
 pub fn Spring.saved(self) -> Phrase {
   // It's this spring's call, with a kept mistake put in and nothing else changed.
-  claim if @chapter.outcome == :kept and @fumble is some(slip) {
+  claim if @date.chapter.outcome == :kept and @fumble is some(slip) {
     result == @call[..slip.at] + [slip.stroke] + @call[slip.at..]
   } else {
     result == @call
@@ -58,22 +79,27 @@ pub fn Spring.saved(self) -> Phrase {
   claim every stroke in @call { result.has(stroke) }
   claim if @kept_mistake() is some(mistake) { result.has(mistake.stroke) }
 
-  if @chapter.outcome == :kept { @answer() } else { @call }
+  if @date.chapter.outcome == :kept { @answer() } else { @call }
 }
 
 pub fn Spring.kept_mistake(self) -> Mistake? {
   // A mistake is a fumble that was kept, and every fumble that's kept is one.
-  claim (result is not none) == (@chapter.outcome == :kept and @fumble is not none)
+  claim (result is not none) == (@date.chapter.outcome == :kept and @fumble is not none)
   claim if result is some(mistake) and @fumble is some(slip) {
-    mistake.stroke == slip.stroke and mistake.year == @chapter.year and mistake.at == slip.at
+    mistake.stroke == slip.stroke and mistake.year == @date.year() and mistake.at == slip.at
   }
 
   slip = try @fumble
-  if @chapter.outcome == :kept {
-    Mistake { stroke: slip.stroke, year: @chapter.year, at: slip.at }
+  if @date.chapter.outcome == :kept {
+    Mistake { stroke: slip.stroke, year: @date.year(), at: slip.at }
   } else {
     none
   }
+}
+
+// The mistake that this life's apprentice made on first coming, once it's part of the call.
+pub fn Spring.first_mistake(self) -> Mistake? {
+  @inherited.first_where(mistake => mistake.year == @date.first_year())
 }
 
 // The mistakes in the saved phrase. A new one moves those that come after it along by a beat.
@@ -97,9 +123,9 @@ spec fn are_in_place(mistakes: [Mistake], phrase: [Stroke]) -> Bool {
 
 spec fn plain_strokes(phrase: [Stroke]) -> [Stroke] { phrase.filter(stroke => not stroke.is_odd) }
 
-pub fn lifetime(first: Phrase) -> List<Spring> uses nothing {
+pub fn line(first: Phrase) -> List<Spring> uses nothing {
   // The first spring plays the first rhythm, and each later one plays what the last one saved.
-  claim result.size == Chapter.all.size and result[0].call == first
+  claim result.size == dates.size and result[0].call == first
   claim every later in 1..result.size { result[later].call == result[later - 1].saved() }
 
   // No mistake that was kept is ever forgotten.
@@ -115,10 +141,10 @@ pub fn lifetime(first: Phrase) -> List<Spring> uses nothing {
   // However many mistakes join it, the first rhythm is still there, whole and in order.
   claim every spring in result { plain_strokes(spring.call) == plain_strokes(first) }
 
-  // The chapters come in order, and each has a fumble unless it's faultless.
+  // The springs come in order, and each has a fumble unless it's faultless.
   claim every at, spring in result {
-    spring.chapter == Chapter.all[at]
-      and (spring.fumble is none) == (spring.chapter.outcome == :faultless)
+    spring.date == dates[at]
+      and (spring.fumble is none) == (spring.date.chapter.outcome == :faultless)
   }
 
   // A fumble only falls where the plant has room for it.
@@ -127,21 +153,21 @@ pub fn lifetime(first: Phrase) -> List<Spring> uses nothing {
   }
 
   var rng = random.new(rhythm.seed(first))
-  var unmade = Stroke.all.filter(stroke => stroke.is_odd)
-  rng.shuffle(edit unmade)
+  var unmade = fumbles_for_life(none, edit rng)
 
   var springs = List<Spring>(), call = first, inherited = List<Mistake>()
-  for count, chapter in Chapter.all {
+  for count, date in dates {
     invariant springs.size == count
     invariant if count == 0 { call == first } else { springs[0].call == first }
 
     var fumble: Fumble? = none
-    if chapter.outcome != :faultless {
+    if date.chapter.outcome != :faultless {
       stroke = unmade.pop() else panic("there is an odd stroke for every fumble")
       fumble = Fumble { at: place_for_fumble(call, edit rng), stroke }
+      if date.chapter == :newcomer { unmade = fumbles_for_life(stroke, edit rng) }
     }
 
-    spring = Spring { chapter, call: copy call, fumble, inherited: copy inherited }
+    spring = Spring { date, call: copy call, fumble, inherited: copy inherited }
     call = spring.saved()
     inherited = spring.handed_down()
     springs.push(spring)
@@ -150,11 +176,18 @@ pub fn lifetime(first: Phrase) -> List<Spring> uses nothing {
   springs
 }
 
+// The kinds of fumble that a life has yet to see. A later life begins with its newcomer's `made`.
+fn fumbles_for_life(made: Stroke?, edit rng: random.Rng) -> List<Stroke> {
+  var unmade = Stroke.all.filter(stroke => stroke.is_odd and stroke != made)
+  rng.shuffle(edit unmade)
+  unmade
+}
+
 // The child has every part of the parent, with the same shape and in the same place. Its only other
 // part is the one that this spring's kept mistake grew.
 spec fn descends(child: Plant, parent: Plant, spring: Spring) -> Bool {
   slip = spring.fumble else return child.parts == parent.parts
-  if spring.chapter.outcome != :kept { return child.parts == parent.parts }
+  if spring.date.chapter.outcome != :kept { return child.parts == parent.parts }
   slip.at < child.parts.size
     and child.parts.without(slip.at) == parent.parts
     and child.parts[slip.at].stroke == slip.stroke
@@ -162,9 +195,9 @@ spec fn descends(child: Plant, parent: Plant, spring: Spring) -> Bool {
 
 // A finished packet shows the plant of the phrase that its spring saves.
 pub proof fn each_plant_descends_from_the_last(first: Phrase, at: Int) {
-  require 1 <= at < Chapter.all.size
+  require 1 <= at < dates.size
 
-  claim if lifetime(first) returns springs
+  claim if line(first) returns springs
       and springs[at - 1].saved() returns sown
       and springs[at].saved() returns saved
       and plant.grow(sown) returns parent
@@ -172,12 +205,12 @@ pub proof fn each_plant_descends_from_the_last(first: Phrase, at: Int) {
     descends(child, parent, springs[at]) and child.flower.family == parent.flower.family
   }
 
-  if lifetime(first) returns springs
+  if line(first) returns springs
       and springs[at - 1].saved() returns sown
       and springs[at].saved() returns saved
       and plant.grow(sown) returns parent
       and plant.grow(saved) returns child {
-    if springs[at].chapter.outcome == :kept and springs[at].fumble is some(slip) {
+    if springs[at].date.chapter.outcome == :kept and springs[at].fumble is some(slip) {
       plant.shoot_moves_nothing(sown, slip.at, slip.stroke, parent.parts, child.parts)
     }
   }

@@ -84,7 +84,7 @@ fn main() -> u8 {
     _ = Timer.sleep(4s)  // The first packet will wrap, and push this off the top.
   }
 
-  for shown in packet.packets(life.lifetime(first)) {
+  for shown in packet.packets(life.line(first).filter(spring => spring.date.life == 1)) {
     if options.packets {
       projector.print_finished(shown, settings)
     } else {

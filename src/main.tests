@@ -179,7 +179,7 @@ fn new_growth(parent: Sheet, child: Sheet) -> Text {
 fn expect_descent(first: Phrase) {
   album = viewer.sheets(run_command("--packets", input: rhythm.written(first)).stdout)
   expect album.size == 12
-  springs = life.lifetime(first)
+  springs = life.line(first)
   for at in 1..album.size {
     parent = album[at - 1]
     child = album[at]
@@ -249,7 +249,7 @@ test "all through a life, blows, rests, fumbles and fills each land one beat aft
   with_tool(() => {
     springs = watch(".Oo", 75).chunks_by(sheet => sheet.year()).list()
     expect springs.size == 12
-    for count, spring in life.lifetime(rhythm.parse(".Oo")) {
+    for count, spring in life.line(rhythm.parse(".Oo"))[..12] {
       landings = springs[count].map(sheet => sheet.landings())
       var starts = List<Int>()
       for at in 1..landings.size {

@@ -65,7 +65,7 @@ pub fn Packet.blank(self) -> Canvas {
   @draw_label(edit canvas)
 
   canvas.write(advice_corner, "HOW TO SOW", :brass)
-  for row, line in wrapped(catalog.advice(@spring.chapter, @spring.call)) {
+  for row, line in wrapped(catalog.advice(@spring.date.chapter, @spring.call)) {
     canvas.write(advice_corner.moved(0, 1 + row), line, :paper)
   }
 
@@ -134,5 +134,5 @@ fn Packet.draw_border(self, edit canvas: Canvas) {
   canvas.write_centered(Point { x: middle, y: bottom }, "<❖>", jewel)
   top = Point { x: middle, y: 0 }
   canvas.write_centered(top, "╡{" ".repeat(39)}╞", :brass)
-  canvas.write_centered(top, "SEEDS FROM THE ANVIL · SPRING {@spring.chapter.year}", :gold)
+  canvas.write_centered(top, "SEEDS FROM THE ANVIL · SPRING {@spring.date.year()}", :gold)
 }

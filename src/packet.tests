@@ -2,7 +2,7 @@ import ./life { Chapter, Mistake }
 import ./rhythm { Phrase }
 
 test "every packet is a whole rectangle inside its border" (first: Phrase) {
-  for packet in packets(life.lifetime(first)) {
+  for packet in packets(life.line(first)[..12]) {
     lines = packet.blank().lines(:plain)
     expect lines.all(line => line.char_count() == 79)
     expect lines[0].starts_with("╔") and lines[0].ends_with("╗")
@@ -13,11 +13,11 @@ test "every packet is a whole rectangle inside its border" (first: Phrase) {
 }
 
 test "a kept mistake gives the next packet a new name, and names its parent" (first: Phrase) {
-  made = packets(life.lifetime(first))
+  made = packets(life.line(first)[..12])
   expect Set.of(made.map(packet => packet.variety.name)).size == 6
   for at in 1..made.size {
     last = made[at - 1]
-    if last.spring.chapter.outcome == :kept {
+    if last.spring.date.chapter.outcome == :kept {
       label = made[at].blank().lines(:plain)
       expect made[at].variety.name != last.variety.name
       expect label[2].contains(made[at].variety.name) and label[5].contains(last.variety.name)

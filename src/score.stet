@@ -3,7 +3,7 @@ import random
 import ./life { Chapter, Spring }
 import ./rhythm { Stroke }
 
-// The master stands on the left. In the last spring, that's the old apprentice.
+// The master stands on the left. From a newcomer's spring on, that's the old apprentice.
 pub type Player = master | apprentice
 
 // The echo is the master playing a mistake back.
@@ -36,7 +36,7 @@ pub spec fn is_score_of(beats: [Beat], spring: Spring) -> Bool {
 
 pub spec fn is_echo_of(beats: [Beat], spring: Spring) -> Bool {
   slip = spring.fumble else return beats.size == 0
-  if spring.chapter.outcome != :kept { return beats.size == 0 }
+  if spring.date.chapter.outcome != :kept { return beats.size == 0 }
   from = max(slip.at - 1, 0)
   until = min(slip.at + 2, spring.fumbled().size)
   beats.size == until - from and every at, beat in beats {
@@ -50,29 +50,29 @@ pub spec fn is_echo_of(beats: [Beat], spring: Spring) -> Bool {
 pub fn of(spring: Spring) -> List<Beat> {
   claim is_score_of(result, spring)
 
-  // He plays every beat of the call that she misses, and she plays all the others.
+  // The apprentice plays every beat of the call that the master misses, and no other.
   claim every at in 0..spring.call.size {
     result[at].player
       == if missed_blows(spring).has(at) { Player.apprentice } else { Player.master }
   }
 
-  // He never takes a beat from her before spring 17, nor a rest, and the newcomer never takes one.
+  // The apprentice never takes a beat before year 17 of a life, nor a rest, nor as a newcomer.
   claim every at in 0..spring.call.size {
     if result[at].player == :apprentice {
-      17 <= spring.chapter.year <= 30 and result[at].stroke != :rest
+      17 <= spring.date.chapter.year <= 30 and result[at].stroke != :rest
     }
   }
 
-  // She always plays his first mistake herself.
+  // The master always plays this apprentice's first mistake.
   claim every at in 0..spring.call.size {
-    if spring.inherited.first()?.at == at { result[at].player == :master }
+    if spring.first_mistake()?.at == at { result[at].player == :master }
   }
 
   call(spring) + answer(spring) + echo(spring)
 }
 
 fn call(spring: Spring) -> List<Beat> {
-  // However much she misses, the whole phrase is played, in order.
+  // However much the master misses, the whole phrase is played, in order.
   claim result.size == spring.call.size
   claim every at in 0..result.size { result[at].stroke == spring.call[at] }
 
@@ -98,7 +98,7 @@ fn echo(spring: Spring) -> List<Beat> {
   claim is_echo_of(result, spring)
 
   slip = spring.fumble else return []
-  if spring.chapter.outcome != :kept { return [] }
+  if spring.date.chapter.outcome != :kept { return [] }
   answered = answer(spring)
   answered[max(slip.at - 1, 0)..min(slip.at + 2, answered.size)].map(beat => Beat {
     ..beat,
@@ -107,7 +107,7 @@ fn echo(spring: Spring) -> List<Beat> {
   })
 }
 
-// How much she misses of what she can miss. Any share above none is at least one blow.
+// How much the master misses of what can be missed. Any share above none is at least one blow.
 table percent_missed(chapter: Chapter) -> Int {
   :first_miss    => 1
   :spectacles    => 20
@@ -117,13 +117,13 @@ table percent_missed(chapter: Chapter) -> Int {
   else           => 0
 }
 
-// She loses her own strokes before his, and never loses the first mistake that she kept.
+// The master loses this apprentice's mistakes last, and never loses the first of them.
 fn missed_blows(spring: Spring) -> Set<Int> {
   claim every at in result { 0 <= at < spring.call.size and spring.call[at] != :rest }
-  claim if not (17 <= spring.chapter.year <= 30) { result.is_empty() }
-  claim if spring.inherited.first() is some(dearest) { not result.has(dearest.at) }
+  claim if not (17 <= spring.date.chapter.year <= 30) { result.is_empty() }
+  claim if spring.first_mistake() is some(dearest) { not result.has(dearest.at) }
 
-  dearest = spring.inherited.first() else return Set()
+  dearest = spring.first_mistake() else return Set()
   var blows = List<Int>()
   for at, stroke in spring.call {
     invariant every blow in blows {
@@ -135,6 +135,8 @@ fn missed_blows(spring: Spring) -> Set<Int> {
 
   var rng = random.new(rhythm.seed(spring.call))
   rng.shuffle(edit blows)
-  blows.sort_by(at => spring.inherited.any(mistake => mistake.at == at))
-  Set.of(blows[..(blows.size * percent_missed(spring.chapter)).ceil_div(100)])
+  blows.sort_by(
+    at => spring.inherited.any(mistake => mistake.at == at and mistake.year >= dearest.year)
+  )
+  Set.of(blows[..(blows.size * percent_missed(spring.date.chapter)).ceil_div(100)])
 }

@@ -4,9 +4,9 @@ fn filled(spring: Spring) -> List<Beat> { call(spring).filter(beat => beat.playe
 
 test "she misses nothing until the seventeenth spring, and more as she ages" (first: Phrase) {
   var last_count = 0
-  for spring in life.lifetime(first) {
+  for spring in life.line(first) {
     count = filled(spring).size
-    if 17 <= spring.chapter.year <= 30 {
+    if 17 <= spring.date.chapter.year <= 30 {
       expect count >= max(last_count, 1)
     } else {
       expect count == 0
@@ -20,25 +20,28 @@ test "she misses nothing until the seventeenth spring, and more as she ages" (fi
 test "she loses her own blows before his, and the last one left is his first mistake" (
   first: Phrase,
 ) {
-  // For each beat of the call, the year when it was his mistake, or none if it was always hers.
+  // For each beat of the call, the year of this life when it was the apprentice's mistake, or none
+  // if the master has always had it.
   var years = List<Int?>.filled(first.size, none)
-  for spring in life.lifetime(first) {
+  for spring in life.line(first) {
     blows = call(spring).filter(beat => beat.stroke != :rest)
     played = blows.filter(beat => beat.player == :master).map(beat => years[beat.at])
     missed = blows.filter(beat => beat.player == :apprentice).map(beat => years[beat.at])
     expect not missed.has(some(1))
     if played.has(none) { expect missed.all(year => year is none) }
-    if spring.chapter == :last_together { expect played == [some(1)] }
+    if spring.date.chapter == :last_together { expect played == [some(1)] }
 
-    if spring.chapter.outcome == :kept and spring.fumble is some(slip) {
-      years.insert(slip.at, spring.chapter.year)
+    is_new_life = spring.date.chapter == :newcomer
+    if is_new_life { years = List<Int?>.filled(years.size, none) }
+    if spring.date.chapter.outcome == :kept and spring.fumble is some(slip) {
+      years.insert(slip.at, if is_new_life { 1 } else { spring.date.chapter.year })
     }
   }
 }
 
 test "her last blow is his mistake, even if the first rhythm had the same stroke" {
   // This is the smith's own phrase in spring 2. His first mistake is another `v`, at the end.
-  springs = life.lifetime(rhythm.parse("O o o O . v O o . O"))
+  springs = life.line(rhythm.parse("O o o O . v O o . O"))
   expect rhythm.written(springs[1].call) == "O o o O . v O o . O v"
 
   last = springs[Int(Chapter.last_together)]
@@ -47,8 +50,17 @@ test "her last blow is his mistake, even if the first rhythm had the same stroke
   expect hers.map(beat => beat.at) == [13]
 }
 
+test "every master misses the same shares, of all the blows but one" (first: Phrase) {
+  percents = Map.of_pairs([(17, 1), (18, 20), (24, 35), (25, 60), (0, 100)])
+  for spring in life.line(first) {
+    others = spring.call.count(stroke => stroke != :rest) - 1
+    percent = percents.get(spring.date.year() % 30) else 0
+    expect filled(spring).size == (others * percent).ceil_div(100)
+  }
+}
+
 test "the master plays a mistake back only when it's kept" (first: Phrase) {
-  for spring in life.lifetime(first) {
+  for spring in life.line(first) {
     played_back = of(spring).filter(beat => beat.pass == :echo)
     expect played_back.all(beat => beat.player == :master)
     match spring.kept_mistake() {
