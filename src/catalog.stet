@@ -4,14 +4,35 @@ import ./rhythm { Phrase, Stroke }
 
 pub data Variety { name: Text, latin: Text }
 
-// A variety is named for its newest mistake.
-pub fn variety(phrase: Phrase, newest: Mistake?) -> Variety {
-  (epithet, names) = if newest is some(mistake) { names_after(mistake.stroke) } else { wild_names }
-  Variety { name: "'{pick(names, phrase)}'", latin: "Incudia {epithet}" }
+// A variety is named for the newest of the mistakes in its phrase, which come oldest first.
+pub fn variety(phrase: [Stroke], mistakes: [Mistake]) -> Variety {
+  newest = mistakes.last()?.stroke
+  (epithet, names) = if newest is some(stroke) { names_after(stroke) } else { wild_names }
+  older = older_of_its_kind(mistakes)
+  name = if newest is some(stroke) and older > 0 {
+    later_name(stroke, older - 1)
+  } else {
+    pick(names, phrase)
+  }
+
+  Variety { name: "'{name}'", latin: "Incudia {epithet}" }
+}
+
+// How many older varieties were named for the same kind of mistake as the newest.
+fn older_of_its_kind(mistakes: [Mistake]) -> Size {
+  newest = mistakes.last() else return 0
+  mistakes[..mistakes.size - 1].count(mistake => mistake.stroke == newest.stroke)
+}
+
+// The later names are used in turn, and are numbered when they come round again.
+fn later_name(stroke: Stroke, turn: Size) -> Text {
+  names = later_names(stroke)
+  name = names[turn % names.size]
+  if turn < names.size { name } else { "{name} {turn / names.size + 1}" }
 }
 
 // The wording differs from one phrase to another, and never from one run to another.
-fn pick(choices: [Text], phrase: Phrase) -> Text { choices[rhythm.seed(phrase) % choices.size] }
+fn pick(choices: [Text], phrase: [Stroke]) -> Text { choices[rhythm.seed(phrase) % choices.size] }
 
 const wild_names: (Text, List<Text>) =
   ("vulgaris", ["Maud's Old Plain", "Early Cinder", "Common Clinker", "Forge Wonder"])
@@ -27,6 +48,19 @@ table names_after(stroke: Stroke) -> (Text, List<Text>) {
   :thumb    => ("dolorosa", ["Black Thumb", "Language, Please"])
   :daydream => ("somnians", ["Baker's Daughter", "Miles Away"])
   else      => wild_names
+}
+
+// These leave room in the panel for a number, which some of the first names don't.
+table later_names(stroke: Stroke) -> List<Text> {
+  :ring     => ["Ding Dong", "Early Matins", "Dinner Gong"]
+  :bounce   => ["Double Take", "Two for Tea", "Said It Twice"]
+  :sneeze   => ["Hay Fever", "Pepper Pot", "Pardon Me"]
+  :drop     => ["Mind Your Feet", "Windfall", "Dropped Stitch"]
+  :skid     => ["Red Herring", "Near Miss", "Gone Fishing"]
+  :backward => ["Topsy-Turvy", "Widdershins", "Left-Hand Latch"]
+  :thumb    => ["Sore Point", "Rule of Thumb", "Purple Emperor"]
+  :daydream => ["Woolgatherer", "Moonstruck", "Warm Loaf"]
+  else      => []
 }
 
 pub table growth(stroke: Stroke) -> Str {

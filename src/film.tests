@@ -263,7 +263,8 @@ fn expect_panels_seen(album: [Packet], at: Int, frame: Frame, seen: Canvas) {
 
   announced = [sheet.advice(10), sheet.advice(11)]
   if frame == :finished and spring.kept_mistake() is some(mistake) {
-    expect announced == ["NEXT SPRING", catalog.variety(spring.saved(), mistake).name]
+    next = catalog.variety(spring.saved(), spring.inherited + [mistake])
+    expect announced == ["NEXT SPRING", next.name]
   } else {
     expect announced == ["", ""]
   }

@@ -103,7 +103,7 @@ pub fn Spring.first_mistake(self) -> Mistake? {
 }
 
 // The mistakes in the saved phrase. A new one moves those that come after it along by a beat.
-fn Spring.handed_down(self) -> List<Mistake> {
+pub fn Spring.handed_down(self) -> List<Mistake> {
   claim if are_in_place(@inherited, @call) { are_in_place(result, @saved()) }
 
   newest = @kept_mistake() else return @inherited

@@ -15,6 +15,7 @@ const least_sky = 14
 const middle = width / 2
 const margin = 4
 const panel_width = 19
+const mistakes_listed = 5
 const anvil_height = 3
 const advice_corner = Point { x: width - margin - panel_width, y: 2 }
 
@@ -36,15 +37,25 @@ pub fn packets(springs: [Spring]) -> List<Packet> {
     made.spring == springs[at] and made.drill.beats == score.of(springs[at])
   }
 
-  var made = List<Packet>(), parent: Variety? = none
-  for spring in springs {
-    variety = catalog.variety(spring.call, spring.inherited.last())
-    if made.last() is some(last) and last.variety != variety { parent = last.variety }
-    sky = max(least_sky, plant.grow(spring.answer()).height())
-    made.push(Packet { spring, variety, drill: Drill(score.of(spring)), parent: copy parent, sky })
-  }
+  springs.map(spring => packet_of(spring))
+}
 
-  made
+// A packet follows from its own spring alone, so it's the same whichever others are played.
+fn packet_of(spring: Spring) -> Packet uses nothing {
+  Packet {
+    spring,
+    variety: catalog.variety(spring.call, spring.inherited),
+    drill: Drill(score.of(spring)),
+    parent: parent_of(spring),
+    sky: max(least_sky, plant.grow(spring.answer()).height()),
+  }
+}
+
+// The variety of the call as it was before its newest mistake.
+fn parent_of(spring: Spring) -> Variety? {
+  newest = try spring.inherited.last()
+  sown = spring.call[..newest.at] + spring.call[newest.at + 1..]
+  catalog.variety(sown, spring.inherited[..spring.inherited.size - 1])
 }
 
 pub fn Packet.root(self) -> Point { Point { x: middle, y: @sky } }
@@ -73,10 +84,11 @@ pub fn Packet.blank(self) -> Canvas {
 }
 
 pub fn Packet.draw_next_variety(self, edit canvas: Canvas) {
-  mistake = @spring.kept_mistake() else return
+  if @spring.kept_mistake() is none { return }
   seed = @spring.saved()
+  next = catalog.variety(seed, @spring.handed_down())
   canvas.write(advice_corner.moved(0, 8), "NEXT SPRING", :brass)
-  canvas.write(advice_corner.moved(0, 9), catalog.variety(seed, mistake).name, flower.of(seed).ink)
+  canvas.write(advice_corner.moved(0, 9), next.name, flower.of(seed).ink)
 }
 
 fn wrapped(text: Str) -> List<Text> {
@@ -98,9 +110,15 @@ fn Packet.draw_label(self, edit canvas: Canvas) {
 
   canvas.write(top.moved(0, 2), "a sport of", :leather)
   canvas.write(top.moved(0, 3), parent.name, :leather)
-  for row, mistake in @spring.inherited {
+  listed = @spring.inherited.last_items(mistakes_listed)
+  for row, mistake in listed {
     draw_key(edit canvas, top.moved(0, 5 + row), mistake.stroke)
     canvas.write(top.moved(12, 5 + row), "yr {mistake.year}", :iron)
+  }
+
+  older = @spring.inherited.size - listed.size
+  if older > 0 {
+    canvas.write(top.moved(0, 5 + listed.size), "and {older} older", :iron)
   }
 }
 

@@ -2,7 +2,7 @@ import ./life { Chapter, Mistake }
 import ./rhythm { Phrase }
 
 test "every packet is a whole rectangle inside its border" (first: Phrase) {
-  for packet in packets(life.line(first)[..12]) {
+  for packet in packets(life.line(first)) {
     lines = packet.blank().lines(:plain)
     expect lines.all(line => line.char_count() == 79)
     expect lines[0].starts_with("╔") and lines[0].ends_with("╗")
@@ -13,8 +13,8 @@ test "every packet is a whole rectangle inside its border" (first: Phrase) {
 }
 
 test "a kept mistake gives the next packet a new name, and names its parent" (first: Phrase) {
-  made = packets(life.line(first)[..12])
-  expect Set.of(made.map(packet => packet.variety.name)).size == 6
+  made = packets(life.line(first))
+  expect Set.of(made.map(packet => packet.variety.name)).size == 51
   for at in 1..made.size {
     last = made[at - 1]
     if last.spring.date.chapter.outcome == :kept {
@@ -27,8 +27,36 @@ test "a kept mistake gives the next packet a new name, and names its parent" (fi
   }
 }
 
+fn label_of(packet: Packet) -> List<Text> {
+  packet.blank().lines(:plain)[2..=12].map(line => {
+    "{line.char_list()[4..23].map(glyph => "{glyph}").join("").trim_end()}"
+  })
+}
+
+test "the label lists the newest five mistakes with their true years, and counts the others" {
+  made = packets(life.line(rhythm.heirloom()))
+  expect label_of(made[11])[9..] == ["! bell      yr 24", ""]
+  expect label_of(made[12]) == [
+    "'Twice Shy'",
+    "Incudia geminata",
+    "a sport of",
+    "'Wrong-End Bell'",
+    "",
+    "& heart     yr 3",
+    "? key       yr 9",
+    "^ thorns    yr 17",
+    "! bell      yr 24",
+    ": cherries  yr 31",
+    "and 1 older",
+  ]
+
+  last = label_of(made[110])
+  expect last[5..10].map(line => line[12..]) == ["yr 271", "yr 273", "yr 279", "yr 287", "yr 294"]
+  expect last[10] == "and 45 older"
+}
+
 test "names and advice fit their panels" (phrase: Phrase, newest: Mistake?, chapter: Chapter) {
-  variety = catalog.variety(phrase, newest)
+  variety = catalog.variety(phrase, if newest is some(mistake) { [mistake] } else { [] })
   expect variety.name.char_count() <= panel_width and variety.latin.char_count() <= panel_width
 
   lines = wrapped(catalog.advice(chapter, phrase))
