@@ -3,6 +3,7 @@ import ./canvas { Canvas, Ink }
 import ./flower { Flower, Fullness }
 import ./gesture { Cue, Face, Phase }
 import ./packet { Packet }
+import ./people
 import ./plant
 import ./scenery
 import ./score { Beat, Player }
@@ -152,7 +153,7 @@ pub fn draw(packet: Packet, frame: Frame) -> Canvas {
   // The drill shows the score so far, and nothing is drawn over its seeds.
   claim packet.drill.is_shown(result, packet.drill_corner(), seeds_sown(packet, frame))
 
-  chapter = packet.spring.date.chapter
+  date = packet.spring.date
   played = landed(packet, frame)
   cue: Cue? = if frame is :playing(at, phase) {
     Cue { beat: packet.drill.beats[at], phase }
@@ -161,14 +162,14 @@ pub fn draw(packet: Packet, frame: Frame) -> Canvas {
   }
 
   var canvas = packet.blank()
-  scenery.draw(edit canvas, packet.floor(), chapter, played.size)
-  smiths.draw_behind(edit canvas, packet.floor(), chapter, cue, faces(packet, frame, played))
+  scenery.draw(edit canvas, packet.floor(), date, played.size)
+  smiths.draw_behind(edit canvas, packet.floor(), date, cue, faces(packet, frame, played))
   draw_plant(edit canvas, packet, frame, played)
   smiths.draw_in_front(edit canvas, packet.floor(), cue)
   canvas.write_centered(packet.caption_center(), caption(packet, frame, played), :paper)
   if frame == :finished { packet.draw_next_variety(edit canvas) }
 
-  names = Player.all.map(player => smiths.name(chapter, player))
+  names = Player.all.map(player => "{people.playing(date, player).title}")
   if frame is :playing(at, :land) and played[at].stroke != :rest {
     packet.drill.draw(edit canvas, packet.drill_corner(), names, at)
     packet.drill.draw_falling(edit canvas, packet.drill_corner(), at)
@@ -247,7 +248,7 @@ fn caption(packet: Packet, frame: Frame, played: [Beat]) -> Text {
   if frame == :opening { return story.opening(chapter) }
   if is_judged(packet, frame) { return story.verdict(chapter) }
   if packet.spring.fumble is some(slip) and has_fumbled(packet, played) {
-    return story.fumbling(smiths.name(chapter, :apprentice), slip.stroke)
+    return story.fumbling(people.playing(packet.spring.date, :apprentice).title, slip.stroke)
   }
 
   if frame is :playing(at, _) and packet.drill.beats[at].pass == :answer {

@@ -176,10 +176,10 @@ fn expected_eyes(shown: Packet, frame: Frame) -> List<Text> {
 }
 
 fn expect_smiths_seen(shown: Packet, frame: Frame, seen: Canvas) {
-  chapter = shown.spring.date.chapter
+  date = shown.spring.date
   for player, eyes in expected_eyes(shown, frame) {
     pair = eyes.char_list()
-    nose = if player == 0 and 18 <= chapter.year <= 30 { '=' } else { '.' }
+    nose = if player == 0 and 18 <= date.chapter.year <= 30 { '=' } else { '.' }
     start = shown.root().moved(if player == 0 { -19 } else { 15 }, -1)
     expect_written(seen, start, "({pair[0]}{nose}{pair[1]})", :paper)
   }
@@ -187,8 +187,8 @@ fn expect_smiths_seen(shown: Packet, frame: Frame, seen: Canvas) {
   // Of the people, the anvil and the scenery, only the tip of a smith's hair is ever covered.
   played = landed(shown, frame)
   var backdrop = Canvas(packet.width, shown.height())
-  scenery.draw(edit backdrop, shown.floor(), chapter, played.size)
-  smiths.draw_behind(edit backdrop, shown.floor(), chapter, none, [:calm, :calm])
+  scenery.draw(edit backdrop, shown.floor(), date, played.size)
+  smiths.draw_behind(edit backdrop, shown.floor(), date, none, [:calm, :calm])
   for spot in hidden(backdrop, seen) {
     out = (spot.x - shown.root().x).abs()
     up = shown.root().y - spot.y

@@ -1,7 +1,8 @@
 // What stands behind the smiths: the forge, a pear tree that keeps count of the years, and at the
-// end, her stool.
+// end of each life, the master's stool.
 import ./canvas { Canvas, Point }
-import ./life { Chapter }
+import ./life { Date }
+import ./people
 
 const hearth: List<Text> = ["▄▄▄▄▄▄▄", "█     █", "█     █", "█▀█▀█▀█"]
 const flames: List<List<Text>> = [[" ( )", "(()))"], ["  ) (", "((())"]]
@@ -23,20 +24,20 @@ table tree(year: Int) -> Tree {
 }
 
 // `floor` is the last row above the ground, under the stem. The fire leaps as each beat passes.
-pub fn draw(edit canvas: Canvas, floor: Point, chapter: Chapter, beats_played: Size) {
+pub fn draw(edit canvas: Canvas, floor: Point, date: Date, beats_played: Size) {
   forge = floor.moved(-36, 0)
   canvas.stamp(forge, :right, hearth, :ash)
   canvas.stamp(forge.moved(1, -1), :right, flames[beats_played % flames.size], :orange_hot)
 
-  pear = tree(chapter.year)
+  pear = tree(date.year())
   canvas.stamp(floor.moved(24, 0), :right, pear.wood, :leather)
   canvas.stamp(floor.moved(24, 0), :right, pear.blossom, :blossom)
 
-  // Her shawl is folded on the stool, with her hammer on top.
-  if chapter == :newcomer {
+  // The old master's shawl or coat is folded on the stool, with the hammer on top.
+  if people.mourned(date) is some(master) {
     stool = floor.moved(-27, 0)
     canvas.stamp(stool, :right, ["╤═══╤", "│   │"], :leather)
-    canvas.stamp(stool.moved(0, -2), :right, ["▒▒▒▒▒"], :violet)
+    canvas.stamp(stool.moved(0, -2), :right, ["▒▒▒▒▒"], master.clothes)
     canvas.stamp(stool.moved(0, -3), :right, ["▄▄___"], :silver)
   }
 }

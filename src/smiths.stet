@@ -2,27 +2,60 @@
 // they look on the right of the anvil.
 import ./canvas { Canvas, Ink, Point, Side }
 import ./gesture { Cue, Face, Pose }
-import ./life { Chapter }
+import ./life { Chapter, Date, Life }
+import ./people { Person, Sex }
 import ./rhythm { Stroke }
 import ./score { Beat, Player }
 
-table Person | title: Str | clothes: Ink {
-  maud       | "Maud"     | :violet
-  tam        | "Tam"      | :leather
-  wren       | "Wren"     | :mint
+// Hair comes in four styles for each person, and `style` chooses among them.
+table Age | style: Int | hair_ink: Ink? | nose: Char | beard: Beard {
+  child   | 0          | none           | '.'        | :bare
+  youth   | 1          | none           | '.'        | :bare
+  grown   | 2          | none           | '.'        | :stubble
+  proud   | 2          | none           | '.'        | :short
+  prime   | 2          | none           | '.'        | :full
+  gray    | 3          | :silver        | '.'        | :long
+  peering | 3          | :silver        | '='        | :long
+  seated  | 3          | :white_hot     | '='        | :in_lap
 }
 
-table Look  | person: Person | hair: Str | hair_ink: Ink | nose: Char | build: Build | beard: Beard {
-  smith     | :maud          | ` ,@,`    | :iron         | '.'        | :skirted     | :bare
-  peering   | :maud          | ` ,@,`    | :silver       | '='        | :skirted     | :bare
-  seated    | :maud          | ` ,@,`    | :white_hot    | '='        | :on_stool    | :bare
-  boy       | :tam           | ` \|/`    | :ember        | '.'        | :on_crate    | :bare
-  youth     | :tam           | `,\\|,`   | :ember        | '.'        | :lanky       | :bare
-  stubbled  | :tam           | `,www,`   | :ember        | '.'        | :aproned     | :stubble
-  trimmed   | :tam           | `,www,`   | :ember        | '.'        | :aproned     | :short
-  bearded   | :tam           | `,www,`   | :ember        | '.'        | :aproned     | :full
-  graybeard | :tam           | `,___,`   | :silver       | '.'        | :aproned     | :long
-  girl      | :wren          | `§"""§`   | :gold         | '.'        | :on_crate    | :bare
+// Maud is first seen before her hair turns. Every later master is already gray.
+table age(life: Life, chapter: Chapter, player: Player) -> Age {
+  _ | :sitting_down or :last_together       | :master     => :seated
+  _ | :spectacles or :gift                  | :master     => :peering
+  _ | :newcomer                             | :master     => :gray
+  1 | _                                     | :master     => :prime
+  _ | _                                     | :master     => :gray
+  _ | :arrival or :showing_off or :newcomer | :apprentice => :child
+  _ | :growth_spurt or :first_true          | :apprentice => :youth
+  _ | :stubble                              | :apprentice => :grown
+  _ | :quarrel                              | :apprentice => :proud
+  _ | :last_together                        | :apprentice => :gray
+  _ | _                                     | :apprentice => :prime
+}
+
+// As a child, as a youth, when grown and when old. No woman's is ever the same as a man's.
+table hair(person: Person) -> List<Text> {
+  :maud => [` ,@,`, ` ,@,`, ` ,@,`, ` ,@,`]
+  :tam  => [` \|/`, `,\\|,`, `,www,`, `,___,`]
+  :wren => [`§"""§`, `,"""§`, `,"§",`, ` ,§,`]
+  :ivo  => [` ///`, `,///,`, `,mmm,`, `,-_-,`]
+  :nell => [`§sss§`, `,sss§`, `,sSs,`, ` ,S,`]
+  :hob  => [` |||`, `,|||,`, `,nnn,`, `,_n_,`]
+  :ada  => [`§===§`, `,===§`, `,=8=,`, ` ,8,`]
+  :kit  => [` ^^^`, `,/^\,`, `,/M\,`, `,_^_,`]
+  :bess => [`§ccc§`, `,ccc§`, `,c@c,`, ` c@c`]
+  :odo  => [` '|'`, `,'|',`, `,uuu,`, `,_u_,`]
+  :jill => [`§%%%§`, `,%%%§`, `,%%%,`, ` ,%,`]
+  :ned  => [` \\\`, `,\\\,`, `,xxx,`, `,_x_,`]
+}
+
+table build(age: Age, sex: Sex) -> Build {
+  :child  | _      => :on_crate
+  :youth  | _      => :lanky
+  :seated | _      => :on_stool
+  _       | :woman => :skirted
+  _       | :man   => :aproned
 }
 
 // The short ones stand on a crate, so every shoulder is at the same height.
@@ -40,23 +73,8 @@ table Beard | picture: List<Text> {
   short     | [` \w/`]
   full      | [`\WWW/`, ` \W/`]
   long      | [`\WWW/`, `(WWW)`, ` \W/`]
+  in_lap    | [`\WWW/`, `(WWW)`]
 }
-
-table look(chapter: Chapter, player: Player) -> Look {
-  :newcomer                       | :master     => :graybeard
-  :sitting_down or :last_together | :master     => :seated
-  :spectacles or :gift            | :master     => :peering
-  _                               | :master     => :smith
-  :arrival or :showing_off        | :apprentice => :boy
-  :growth_spurt or :first_true    | :apprentice => :youth
-  :stubble                        | :apprentice => :stubbled
-  :quarrel                        | :apprentice => :trimmed
-  :last_together                  | :apprentice => :graybeard
-  :newcomer                       | :apprentice => :girl
-  _                               | :apprentice => :bearded
-}
-
-pub fn name(chapter: Chapter, player: Player) -> Text { look(chapter, player).person.title }
 
 table side_of(player: Player) -> Side {
   :master     => :left
@@ -71,14 +89,16 @@ const body_column = 15
 
 // Draws what's behind the plant: the anvil, the people and the sparks. `floor` is the last row
 // above the ground, under the stem. `faces` has one for each player.
-pub fn draw_behind(edit canvas: Canvas, floor: Point, chapter: Chapter, cue: Cue?, faces: [Face]) {
+pub fn draw_behind(edit canvas: Canvas, floor: Point, date: Date, cue: Cue?, faces: [Face]) {
   canvas.stamp(floor.moved(-8, 0), :right, anvil, :iron)
 
   for player in Player.all {
     side = side_of(player)
     acted = if cue is some(now) { gesture.face(player, now) } else { none }
     foot = floor.moved(side.sign * body_column, 0)
-    draw_body(edit canvas, foot, side, look(chapter, player), acted else faces[Int(player)])
+    person = people.playing(date, player)
+    aged = age(date.life, date.chapter, player)
+    draw_body(edit canvas, foot, side, person, aged, acted else faces[Int(player)])
   }
 
   if cue is some(now) and now.phase == :land { draw_sparks(edit canvas, floor, now.beat) }
@@ -95,13 +115,17 @@ pub fn draw_in_front(edit canvas: Canvas, floor: Point, cue: Cue?) {
   if cue is some(now) and now.phase == :land { draw_sound(edit canvas, floor, now.beat) }
 }
 
-fn draw_body(edit canvas: Canvas, foot: Point, side: Side, figure: Look, face: Face) {
-  canvas.stamp(foot, side, figure.build.picture, figure.person.clothes)
-  beard = figure.beard.picture
-  canvas.stamp(foot.moved(0, beard.size - 4), side, beard, figure.hair_ink)
+fn draw_body(edit canvas: Canvas, foot: Point, side: Side, person: Person, aged: Age, face: Face) {
+  canvas.stamp(foot, side, build(aged, person.sex).picture, person.clothes)
+  hair_ink = aged.hair_ink else person.hair_ink
+  if person.sex == :man {
+    beard = aged.beard.picture
+    canvas.stamp(foot.moved(0, beard.size - 4), side, beard, hair_ink)
+  }
+
   (left, right) = eyes(face)
-  canvas.stamp(foot.moved(0, -4), side, ["({left}{figure.nose}{right})"], :paper)
-  canvas.stamp(foot.moved(0, -5), side, ["{figure.hair}"], figure.hair_ink)
+  canvas.stamp(foot.moved(0, -4), side, ["({left}{aged.nose}{right})"], :paper)
+  canvas.stamp(foot.moved(0, -5), side, [hair(person)[aged.style]], hair_ink)
 }
 
 table eyes(face: Face) -> (Char, Char) {
@@ -135,7 +159,7 @@ table sparks(stroke: Stroke) -> List<Text> {
   else   => ["  ?   !", " ~     ~", ""]
 }
 
-// He fills her beats with no sparks.
+// The master's beats are filled with no sparks.
 fn draw_sparks(edit canvas: Canvas, floor: Point, beat: Beat) {
   if gesture.is_fill(beat) { return }
   side = side_of(beat.player)
@@ -151,7 +175,7 @@ table word_column(player: Player, stroke: Stroke) -> Int {
   :apprentice | _     => hammer_column + 1
 }
 
-// He fills her beats as softly as the stroke allows.
+// The master's beats are filled as softly as the stroke allows.
 fn draw_sound(edit canvas: Canvas, floor: Point, beat: Beat) {
   below_hammer = floor.moved(word_column(beat.player, beat.stroke), -1)
   word = gesture.sound(beat.stroke)
