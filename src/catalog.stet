@@ -1,5 +1,6 @@
 // What the seedsman prints on a packet: the variety's name, and how to sow it.
-import ./life { Chapter, Mistake }
+import ./life { Chapter, Date, Mistake }
+import ./people { Sex }
 import ./rhythm { Phrase, Stroke }
 
 pub data Variety { name: Text, latin: Text }
@@ -77,54 +78,102 @@ pub table growth(stroke: Stroke) -> Str {
   :daydream => "heart"
 }
 
-pub fn advice(chapter: Chapter, phrase: Phrase) -> Text { pick(advice_for(chapter), phrase) }
+pub fn advice(date: Date, phrase: Phrase) -> Text {
+  pick(advice_for(date.chapter, people.playing(date, :master).sex), phrase)
+}
 
-table advice_for(chapter: Chapter) -> List<Text> {
-  :arrival       => [
+// Like the story, the advice has one telling for a woman who teaches a boy, and one for a man and a
+// girl.
+table advice_for(chapter: Chapter, master: Sex) -> List<Text> {
+  :arrival       | _      => [
     "Arrives small, in someone else's boots. Set near a fire and feed often. Do not expect thanks.",
     "Seedlings may turn up on the step unasked. Bring indoors for one night only. Repeat nightly.",
   ]
-  :showing_off   => [
+  :showing_off   | :woman => [
     "Bolts if praised. Pinch back firmly, then leave a bun where it will be found.",
     "Having flowered once by accident, will try it on purpose. Thin with a look.",
   ]
-  :growth_spurt  => [
+  :showing_off   | :man   => [
+    "Will climb anything, and tell it how to stand. Give it a wall that does not mind.",
+    "A vigorous grower, chiefly in questions. Answer one in three, and let the rest go to seed.",
+  ]
+  :growth_spurt  | :woman => [
     "Shoots up overnight, mostly elbows. Allow more room than seems fair. Move the crockery.",
     "Leggy in its third year. Let down the apron, and pretend it was always that long.",
   ]
-  :first_true    => [
+  :growth_spurt  | :man   => [
+    "Outgrows its pot without asking. Leave a larger one lying about, as if by chance.",
+    "Reaches for the top shelf in its third year. Do not help. Stand underneath.",
+  ]
+  :first_true    | :woman => [
     "Comes true in the fourth year. Say nothing. Tell the whole market on Saturday.",
     "Has taken root. The grower may find something in her eye. This is smoke.",
   ]
-  :stubble       => [
+  :first_true    | :man   => [
+    "Goes quiet just before it flowers. Resist the urge to dig it up and look.",
+    "Now stands without a cane. The grower may keep the cane. He will know why.",
+  ]
+  :stubble       | :woman => [
     "A light fuzz on the lower parts is not mildew. It is kindest not to mention it.",
     "Old enough to plant out in town. If it will not go, do not ask why. Buy a second chair.",
   ]
-  :quarrel       => [
+  :stubble       | :man   => [
+    "Admirers will come to the gate. The grower should be seen sharpening something.",
+    "Hardy now, and prickly if told so. Admire it from the far side of the yard.",
+  ]
+  :quarrel       | :woman => [
     "Two strong roots in one pot will knock. Expect a frost until Thursday. Water both with tea.",
     "Resents staking, and says so. Loosen the ties. It leans the same way regardless.",
   ]
-  :first_miss    => [
+  :quarrel       | :man   => [
+    "Travels well, and comes home unbearable. Keep its bed aired, and do not say that you did.",
+    "Will not be trained along the old wire. Recall, in private, that neither would you.",
+  ]
+  :first_miss    | :woman => [
     "Gaps may appear in an old row. Sow into them quietly. There is no need to tell the row.",
     "The parent plant may skip a beat in cold springs. Stand a little closer than before.",
   ]
-  :spectacles    => [
+  :first_miss    | :man   => [
+    "Old wood drops a bud here and there. Fill the gap. It once filled gaps itself, and will know.",
+    "Where the hedge thins, let the young growth through. The hedge knows, and is obliged.",
+  ]
+  :spectacles    | :woman => [
     "Best grown in pairs, one holding up the other. From the lane, nobody can tell which.",
     "Old stock needs more light. Move the lamp, and say that it is for you.",
   ]
-  :gift          => [
+  :spectacles    | :man   => [
+    "Write the labels larger every year. Blame the ink.",
+    "Comes to resemble the plant that it was cut from, down to the squint. Do not point this out.",
+  ]
+  :gift          | :woman => [
     "Too well grown to slip by chance. Will still do it, if someone needs a thing to correct.",
     "Keep back a few mistakes for lean years. They are the part she always liked.",
   ]
-  :sitting_down  => [
+  :gift          | :man   => [
+    "An old grower wilts with nothing to tend. Leave him one weed, where he can reach it.",
+    "Ask the way now and then, though you laid the path. It does him more good than soup.",
+  ]
+  :sitting_down  | :woman => [
     "Prefers a low seat in a warm corner. Do the lifting early, before it is awake to object.",
     "Shelter from the north. If it asks who did the work, say that it did. This is true.",
   ]
-  :last_together => [
+  :sitting_down  | :man   => [
+    "Will not be moved to the bench. Put the bench where it is going to land.",
+    "Top-heavy with age. Prop from behind, while disagreeing about something else.",
+  ]
+  :last_together | :woman => [
     "One seed is enough, if someone knows the rest. Sit with it until the light goes.",
     "Flowers late, and once. Leave the other jobs. They will keep, and this will not.",
   ]
-  :newcomer      => [
+  :last_together | :man   => [
+    "Drops every leaf but the one that you gave it. Do not sweep up just yet.",
+    "Needs nothing more now. Go out to it anyway, and take both cups.",
+  ]
+  :newcomer      | :woman => [
+    "Just when the bed is cleared, something comes up in it, hungry. Get the crate down.",
+    "You will hear yourself say what was said to you. This is how it seeds. Let it.",
+  ]
+  :newcomer      | :man   => [
     "Sow exactly as shown, mistakes and all. Arrives small, in someone else's boots. Set near a fire.",
     "Perennial. Dies back, and comes up in other hands. Do not weed out the mistakes.",
   ]

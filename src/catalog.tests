@@ -1,3 +1,5 @@
+import unicode/wrapping
+
 // A kind of mistake is kept at most once in a life, so these are all the names that a line can
 // have.
 test "no name could be given twice in a line, and each fits its panel" {
@@ -20,4 +22,14 @@ test "a name is numbered only when it has an older namesake" {
   bell = Mistake { stroke: :ring, year: 1, at: 0 }
   names = [2, 4, 5, 8].map(count => variety([:ring], List.filled(count, bell)).name)
   expect names == ["'Ding Dong'", "'Dinner Gong'", "'Ding Dong 2'", "'Ding Dong 3'"]
+}
+
+test "all the advice fits its panel, and none is given in two springs of the first two lives" {
+  given =
+    life.dates[..=22].flat_map(date => advice_for(date.chapter, people.playing(date, :master).sex))
+  expect Set.of(given).size == given.size
+  for text in given {
+    expect wrapping.at_spaces(text, 19.0, word => F64(word.char_count())).size <= 6
+    expect text.words().all(word => word.char_count() <= 19)
+  }
 }

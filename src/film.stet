@@ -244,20 +244,16 @@ fn faces(packet: Packet, frame: Frame, played: [Beat]) -> List<Face> {
 }
 
 fn caption(packet: Packet, frame: Frame, played: [Beat]) -> Text {
-  chapter = packet.spring.date.chapter
-  if frame == :opening { return story.opening(chapter) }
-  if is_judged(packet, frame) { return story.verdict(chapter) }
+  date = packet.spring.date
+  if frame == :opening { return story.opening(date) }
+  if is_judged(packet, frame) { return story.verdict(date) }
   if packet.spring.fumble is some(slip) and has_fumbled(packet, played) {
-    return story.fumbling(people.playing(packet.spring.date, :apprentice).title, slip.stroke)
+    return story.fumbling(people.playing(date, :apprentice).title, slip.stroke)
   }
 
   if frame is :playing(at, _) and packet.drill.beats[at].pass == :answer {
-    return story.answering(chapter)
+    return story.answering(date)
   }
 
-  if played.any(beat => gesture.is_fill(beat)) {
-    story.filling(chapter)
-  } else {
-    story.calling(chapter)
-  }
+  if played.any(beat => gesture.is_fill(beat)) { story.filling(date) } else { story.calling(date) }
 }

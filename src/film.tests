@@ -259,7 +259,7 @@ fn expect_panels_seen(album: [Packet], at: Int, frame: Frame, seen: Canvas) {
 
   expect sheet.advice(2) == "HOW TO SOW"
   expect List.filled_by(7, row => sheet.advice(3 + row)).join(" ").trim()
-    == catalog.advice(spring.date.chapter, spring.call)
+    == catalog.advice(spring.date, spring.call)
 
   announced = [sheet.advice(10), sheet.advice(11)]
   if frame == :finished and spring.kept_mistake() is some(mistake) {
@@ -390,13 +390,13 @@ test "a finished packet announces the next variety" (first: ShortPhrase) {
 }
 
 test "every line of the story fits between the borders" {
-  chapter = each(Chapter.all)
+  date = each(life.dates)
   told = [
-    story.opening(chapter),
-    story.calling(chapter),
-    story.filling(chapter),
-    story.answering(chapter),
-    story.verdict(chapter),
+    story.opening(date),
+    story.calling(date),
+    story.filling(date),
+    story.answering(date),
+    story.verdict(date),
   ]
   expect told.all(line => line.char_count() <= 73)
   expect Stroke.all.all(stroke => not stroke.is_odd or story.fumbling("Wren", stroke).size <= 73)

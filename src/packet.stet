@@ -76,7 +76,7 @@ pub fn Packet.blank(self) -> Canvas {
   @draw_label(edit canvas)
 
   canvas.write(advice_corner, "HOW TO SOW", :brass)
-  for row, line in wrapped(catalog.advice(@spring.date.chapter, @spring.call)) {
+  for row, line in wrapped(catalog.advice(@spring.date, @spring.call)) {
     canvas.write(advice_corner.moved(0, 1 + row), line, :paper)
   }
 

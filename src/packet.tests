@@ -1,4 +1,4 @@
-import ./life { Chapter, Mistake }
+import ./life { Date, Mistake }
 import ./rhythm { Phrase }
 
 test "every packet is a whole rectangle inside its border" (first: Phrase) {
@@ -55,10 +55,10 @@ test "the label lists the newest five mistakes with their true years, and counts
   expect last[10] == "and 45 older"
 }
 
-test "names and advice fit their panels" (phrase: Phrase, newest: Mistake?, chapter: Chapter) {
+test "names and advice fit their panels" (phrase: Phrase, newest: Mistake?, date: Date) {
   variety = catalog.variety(phrase, if newest is some(mistake) { [mistake] } else { [] })
   expect variety.name.char_count() <= panel_width and variety.latin.char_count() <= panel_width
 
-  lines = wrapped(catalog.advice(chapter, phrase))
+  lines = wrapped(catalog.advice(date, phrase))
   expect lines.size <= 6 and lines.all(line => line.char_count() <= panel_width)
 }
