@@ -50,9 +50,10 @@
   The last blow left is this apprentice's first mistake.
 - A rhythm needs one blow, and may be any length. Spaces and `|` in it are ignored. A tall plant or
   a long score makes a taller packet, and one that doesn't fit the window scrolls.
-- `--springs` takes one year or one span, in digits, from 1 to 301. Any other form, a missing value
-  or a second `--springs` is refused with the option's limits. A span with no packet is refused with
-  the nearest springs that have one. Both exit with code 2, before a rhythm is asked for or read.
+- `--springs` takes one year or one span, in digits, from 1 to 301. Any other form, or a missing
+  value, is refused with the option's limits. A span with no packet is refused with the nearest
+  springs that have one. Both exit with code 2, before a rhythm is asked for or read. If the option
+  is given twice, the last one counts, as with `--tempo`.
 - An argument that has only a rhythm's marks is part of the rhythm, even if it begins with a dash,
   as `-xX` and `-v` do.
 - In a window that's too narrow, a warning stays for four seconds, and then the packets play anyway.

@@ -1,21 +1,22 @@
 import cli
 import io
 import system
-import ./life
 import ./packet
 import ./projector
 import ./rhythm
+import ./span { Span }
 
 // An old smith and her apprentice trade hammer rhythms that grow into iron flowers.
 data Options {
-  rhythm: List<Text>,            // the first rhythm: O is heavy, o is light and . is a rest
-  tempo: projector.Tempo = 150,  // beats a minute
-  packets: Bool,                 // print only each spring's finished packet
-  scroll: Bool,                  // print each frame below the last, and never move the cursor
-  color: Bool,                   // use color even in a pipe
+  rhythm: List<Text>,               // the first rhythm: O is heavy, o is light and . is a rest
+  springs: Span = span.first_life,  // the springs to play, from 1 to 301, as in 24 or 5-61
+  tempo: projector.Tempo = 150,     // beats a minute
+  packets: Bool,                    // print only each spring's finished packet
+  scroll: Bool,                     // print each frame below the last, and never move the cursor
+  color: Bool,                      // use color even in a pipe
 }
 
-Options is cli.Cli { rhythm as "RHYTHM" }
+Options is cli.Cli { rhythm as "RHYTHM", springs as "--springs SPAN" }
 
 // A rest may be written as a dash, which would be taken for the start of an option, so the rhythm's
 // dashes are turned into dots. A `--` ahead of the rhythm still ends the options.
@@ -63,7 +64,22 @@ fn first_rhythm(arguments: [Text]) -> rhythm.Phrase {
 }
 
 fn main() -> u8 {
-  options = read_options() catch e { return cli.report(e) }
+  options = read_options() catch e {
+    // Whatever is wrong with a span, even that it's missing, the message gives the limits.
+    if "{e.name}" != "--springs" { return cli.report(e) }
+    return io.report(
+      2,
+      "anvil: --springs takes a year or a rising span from 1 to 301, as in 24 or 5-61",
+    )
+  }
+
+  if options.springs.gap() is some(gap) {
+    return io.report(
+      2,
+      "anvil: --springs has no packet in it: the nearest springs with one are {gap.earlier} and {gap.later}",
+    )
+  }
+
   first = first_rhythm(options.rhythm) catch e {
     return match e {
       rhythm.Unplayable(reason) => io.report(2, "anvil: {system.unquoted_line(reason.message())}")
@@ -84,7 +100,7 @@ fn main() -> u8 {
     _ = Timer.sleep(4s)  // The first packet will wrap, and push this off the top.
   }
 
-  for shown in packet.packets(life.line(first).filter(spring => spring.date.life == 1)) {
+  for shown in packet.packets(options.springs.springs(first)) {
     if options.packets {
       projector.print_finished(shown, settings)
     } else {

@@ -5,6 +5,7 @@ import server/scenarios { CommandResult, HostProcess, becomes_true, run_command,
 import ./rhythm { Phrase, Stroke }
 import ./score
 import ./viewer { Sheet }
+import ./life
 
 fn with_tool(scene: fn()) { scenarios.run(main, autostart: false, scene) }
 
@@ -465,5 +466,140 @@ test "a zero isn't a heavy stroke, and bars of rests have no blow" with scenario
 
     rests = run_command("", input: ". . | . .\n")
     expect rests.exit_code == 2 and rests.stdout == "" and rests.stderr.contains("one blow")
+  })
+}
+
+// The finished packets of these springs, from the smith's own rhythm.
+fn album_of(springs: Str) -> Text {
+  printed = run_command("--packets --springs {springs} OooO.Oo.O")
+  expect printed.exit_code == 0 and printed.stderr == ""
+  printed.stdout
+}
+
+fn packet_of(year: Int) -> Sheet {
+  [sheet] = viewer.sheets(album_of("{year}")) else panic("not one packet")
+  expect sheet.year() == year
+  sheet
+}
+
+fn Sheet.smiths(self) -> List<Text> { [4, 5].map(row => "{@text(@anvil + row, 3, 8).trim()}") }
+
+fn Sheet.furrow(self, player: score.Player) -> List<Stroke> {
+  @seeds().filter(seed => seed.player == player).map(seed => seed.stroke)
+}
+
+test "in spring 32, Tam calls the promised variety, and Wren's fumble is dropped" with scenarios {
+  with_tool(() => {
+    sheet = packet_of(32)
+    expect [2, 3, 4, 5, 12].map(row => sheet.text(row, 4, 20).trim_end().replace("  ", ""))
+      == ["'Twice Shy'", "Incudia geminata", "a sport of", "'Wrong-End Bell'", "and 1 older"]
+    expect sheet.smiths() == ["Tam", "Wren"]
+    expect rhythm.written(sheet.furrow(:master)) == "O o o O . v O o . ^ ! O & ? :"
+
+    answer = sheet.furrow(:apprentice)
+    expect answer.size == 16 and answer.count(stroke => stroke == :bounce) == 1
+    expect sheet.growth() == packet_of(31).growth() and sheet.flower() == packet_of(31).flower()
+  })
+}
+
+test "in spring 60 Tam's last blow is Wren's first mistake, and in 61 she teaches Ivo"
+    with scenarios {
+  with_tool(() => {
+    last = packet_of(60)
+    expect last.smiths() == ["Tam", "Wren"] and last.seeds().size == 2 * 19
+    expect rhythm.written(last.furrow(:master)) == ". . :"
+    expect last.text(last.anvil + 1, 20, 25) == "╤═╤▒▒"
+
+    // Wren has no beard.
+    expect [-1, 0, 1].map(row => last.text(last.anvil + row, 54, 59)) == ["╭▒▒▒╮", " ▓▓▓╯", "▟███▙"]
+
+    call = last.seeds()[..19].map(seed => viewer.Played { ..seed, player: :master })
+    lesson = packet_of(61)
+    expect lesson.smiths() == ["Wren", "Ivo"] and lesson.seeds()[..19] == call
+    expect lesson.furrow(:apprentice).size == 20 and lesson.advice(10) == "NEXT SPRING"
+  })
+}
+
+test "in spring 301, Jill teaches Ned 59 beats" with scenarios {
+  with_tool(() => {
+    sheet = packet_of(301)
+    expect sheet.smiths() == ["Jill", "Ned"]
+    expect sheet.seeds().find_where(seed => seed.player == :apprentice) == 59
+    expect sheet.label(7).ends_with("yr 271") and sheet.label(11).ends_with("yr 294")
+    expect sheet.label(12) == "and 45 older"
+  })
+}
+
+test "a whole line has 111 packets and 52 names, and is its parts put end to end" with scenarios {
+  with_tool(() => {
+    whole = album_of("1-301")
+    expect whole.starts_with(run_command("--packets OooO.Oo.O").stdout)
+    expect whole == album_of("1-100") + album_of("101-200") + album_of("201-301")
+
+    sheets = viewer.sheets(whole)
+    expect sheets.size == 111
+    expect Set.of(sheets.map(sheet => sheet.label(2)) + [sheets[110].advice(11)]).size == 52
+  })
+}
+
+test "a span plays the packets in it, ends included, from a rhythm given in any way"
+    with scenarios {
+  with_tool(() => {
+    given = run_command("--packets --springs 31-61 .oO")
+    expect viewer.sheets(given.stdout).filter_map(sheet => sheet.year())
+      == [31, 32, 33, 34, 39, 40, 47, 48, 54, 55, 60, 61]
+    expect run_command("--packets --springs 31-61", input: "-xX\n").stdout == given.stdout
+    expect run_command(
+      each(
+        "--packets --springs 31-61 -xX",
+        "-xX --springs=31-61 --packets",
+        "--packets --springs 31-61 -- - x X",
+      )
+    ) == given
+  })
+}
+
+test "a later spring is printed over in place, and leaves its finished packet" with scenarios {
+  with_tool(() => {
+    sent = play_in_window("--springs 55-61", "O", 80, 40)
+    expect scrollback(sent, 80, 40) == run_command("--packets --springs 55-61 O").stdout
+  })
+}
+
+test "a span with no packet is refused before a rhythm is asked for" with scenarios {
+  with_tool(() => {
+    (springs, nearest) = each(("35-38", "34 and 39"), ("5", "4 and 9"), ("296-299", "295 and 300"))
+    refusal = "anvil: --springs has no packet in it: the nearest springs with one are {nearest}\n"
+    expect run_command("--springs {springs} {each("'O o'", "")}", input: "not a rhythm\n")
+      == CommandResult { exit_code: 2, stderr: refusal }
+  })
+}
+
+test "so is any other form, with the option's limits" with scenarios {
+  with_tool(() => {
+    springs = each(
+      "302",
+      "0",
+      "0-4",
+      "1-302",
+      "61-32",
+      "17-",
+      "-17",
+      "-",
+      "--",
+      "1-2-3",
+      "1--3",
+      "+5",
+      "2.0",
+      "' 4'",
+      "''",
+      "",
+      "--packets",
+      "x",
+      "99999999999999999999",
+    )
+    refusal = "anvil: --springs takes a year or a rising span from 1 to 301, as in 24 or 5-61\n"
+    expect run_command("{each("'O o'", "")} --springs {springs}", input: "not a rhythm\n")
+      == CommandResult { exit_code: 2, stderr: refusal }
   })
 }

@@ -32,11 +32,24 @@ prints '755113183 30229' --packets -- X x
 echo '-- X x' | prints '3511277636 30890' --packets
 prints '1583292740 31000' --packets ......O
 
+# These spans of the first life are cut from the same frames.
+prints '4047224084 2628' --packets --springs 24 'O o o O . O o . O'
+echo X..X..X...X.X... | prints '2527950085 8250' --springs 5-17 --packets
+prints '1157943398 45321' --springs 4 O
+prints '3598368420 5262' --packets --springs 26-31 -xX
+
+# Every frame of a whole line is the same, however it's cut into spans.
+for span in 1-31 32 33-100 101-300 301; do "$PROGRAM" --color --springs $span 'O .'; done | cksum > parts
+prints "$(cat parts)" --color --springs 1-301 'O .'
+
 # There's no limit on a rhythm's length. This one has 30,000 beats.
 long=$(yes 'Oo.' | head -n 10000 | tr -d '\n')
 "$PROGRAM" --packets "$long" > album
 test "$(grep -c 'SEEDS FROM THE ANVIL' album)" = 12
 test "$(grep -o -e '◢◤' -e '◥◣' album | wc -l)" -eq 120000
+"$PROGRAM" --packets --springs 300-301 "$long" > album
+test "$(grep -c 'SEEDS FROM THE ANVIL' album)" = 2
+test "$(grep -o -e '◢◤' -e '◥◣' album | wc -l)" -eq 20000
 
 code=0
 "$PROGRAM" 'O z' > out 2> err || code=$?
