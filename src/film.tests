@@ -1,15 +1,20 @@
 import ./canvas { Point, Side }
 import ./catalog
 import ./gesture { Pose }
-import ./life { Chapter }
+import ./life { Chapter, Date }
 import ./rhythm { Phrase, Stroke }
 import ./viewer { Played }
 
 // Drawing every frame of a spring is slow, so generated phrases are kept to a few furrows' worth.
 type ShortPhrase = Phrase where it.size <= 40
 
+fn packet_on(first: Phrase, date: Date) -> Packet {
+  packet.packets(life.line(first).filter(spring => spring.date == date))[0]
+}
+
+// A packet of the first life.
 fn packet_for(first: Phrase, chapter: Chapter) -> Packet {
-  packet.packets(life.line(first)[..12])[Int(chapter)]
+  packet_on(first, Date { life: 1, chapter })
 }
 
 fn plant_alone(shown: Packet, frame: Frame) -> Canvas {
@@ -25,9 +30,9 @@ fn printed_plant(shown: Packet, frame: Frame) -> Text {
 
 test "every frame keeps its border, and never has both hammers on the anvil" (
   first: ShortPhrase,
-  chapter: Chapter,
+  date: Date,
 ) {
-  shown = packet_for(first, chapter)
+  shown = packet_on(first, date)
   var blows = 0
   for frame in frames(shown) {
     lines = draw(shown, frame).lines(:plain)
@@ -66,9 +71,9 @@ fn expect_score_shown(shown: Packet) {
 
 test "each beat of the score is seen to land, and then lies in its player's furrow" (
   first: ShortPhrase,
-  chapter: Chapter,
+  date: Date,
 ) {
-  expect_score_shown(packet_for(first, chapter))
+  expect_score_shown(packet_on(first, date))
 }
 
 test "rests at either end, fills, and a score that needs more furrows are all seen" {
@@ -121,9 +126,9 @@ fn hidden(layer: Canvas, seen: Canvas) -> List<Point> {
 
 test "every frame shows both hammers whole, and the plant wherever no hammer is" (
   first: ShortPhrase,
-  chapter: Chapter,
+  date: Date,
 ) {
-  shown = packet_for(first, chapter)
+  shown = packet_on(first, date)
   for frame in frames(shown) {
     seen = draw(shown, frame)
     hammers = hammers_alone(shown, frame)
@@ -135,7 +140,7 @@ test "every frame shows both hammers whole, and the plant wherever no hammer is"
 }
 
 test "a finished packet shows its whole plant" (first: Phrase) {
-  for shown in packet.packets(life.line(first)[..12]) {
+  for shown in packet.packets(life.line(first)) {
     expect hidden(plant_alone(shown, :finished), draw(shown, :finished)) == []
   }
 }
@@ -214,7 +219,7 @@ fn expect_word_seen(shown: Packet, frame: Frame, seen: Canvas) {
 // The poses and the word follow from the stroke, its player and whether it's a fill. The first loop
 // checks that this life has every such beat that can be played.
 test "no stroke hides a hammer or its own word, whoever plays it, in any spring" {
-  album = packet.packets(life.line(rhythm.parse("Oo.!:*v~?^&"))[..12])
+  album = packet.packets(life.line(rhythm.parse("Oo.!:*v~?^&"))[..=22])
   beats = album.flat_map(shown => copy shown.drill.beats)
   for stroke in Stroke.all {
     played = beats.filter(beat => beat.stroke == stroke)
@@ -237,25 +242,36 @@ fn expected_label(album: [Packet], at: Int) -> List<Text> {
   var label: List<Text> = [variety.name, variety.latin]
   if album[..at].last_where(earlier => earlier.variety != variety) is some(parent) {
     label += ["a sport of", parent.variety.name, ""]
-    for mistake in album[..at].filter_map(earlier => earlier.spring.kept_mistake()) {
+    kept = album[..at].filter_map(earlier => earlier.spring.kept_mistake())
+    for mistake in kept[max(kept.size - 5, 0)..] {
       key = "{mistake.stroke.mark} {catalog.growth(mistake.stroke)}"
       label.push("{key.pad_end(12)}yr {mistake.year}")
     }
+
+    if kept.size > 5 { label.push("and {kept.size - 5} older") }
   } else {
     label += ["an heirloom strain", "", "", "O stem", "o leaf", ". tendril"]
   }
 
-  label.grow_to(10, "")
+  label.grow_to(11, "")
   label
 }
+
+const smiths_in_turn: List<Text> = [
+  "Maud", "Tam", "Wren", "Ivo", "Nell", "Hob", "Ada", "Kit", "Bess", "Odo", "Jill", "Ned",
+]
 
 // The panels have their own text and nothing else.
 fn expect_panels_seen(album: [Packet], at: Int, frame: Frame, seen: Canvas) {
   shown = album[at]
   spring = shown.spring
   sheet = viewer.sheet(seen.lines(:plain))
-  expect sheet.year() == spring.date.chapter.year
-  expect List.filled_by(10, row => sheet.label(2 + row)) == expected_label(album, at)
+  year = 30 * (spring.date.life - 1) + spring.date.chapter.year
+  expect sheet.year() == year
+
+  // The label's last row is short, since it may be level with the master's hair.
+  expect List.filled_by(10, row => sheet.label(2 + row)) + ["{sheet.text(12, 4, 20).trim_end()}"]
+    == expected_label(album, at)
 
   expect sheet.advice(2) == "HOW TO SOW"
   expect List.filled_by(7, row => sheet.advice(3 + row)).join(" ").trim()
@@ -271,35 +287,41 @@ fn expect_panels_seen(album: [Packet], at: Int, frame: Frame, seen: Canvas) {
 
   expect sheet.text(sheet.rows.size - 2, 2, 77).trim()
     == caption(shown, frame, landed(shown, frame))
-  names = if spring.date.chapter == :newcomer { ["Tam  ", "Wren "] } else { ["Maud ", "Tam  "] }
+  names = smiths_in_turn[(year - 1) / 30..]
   for row in 0..sheet.rows.size - 2 - (sheet.anvil + 4) {
-    expect sheet.text(sheet.anvil + 4 + row, 3, 8) == names[row % 2]
+    expect sheet.text(sheet.anvil + 4 + row, 3, 8) == names[row % 2].pad_end(5)
   }
 
   // The border and the panels keep their inks too. A falling seed opens the ground.
   expect hidden(shown.blank(), seen).all(spot => spot.y == sheet.anvil + 3 and 7 <= spot.x <= 76)
 }
 
-fn expect_nothing_hidden(first: Phrase, chapter: Chapter) {
-  album = packet.packets(life.line(first)[..12])
-  shown = album[Int(chapter)]
+fn expect_nothing_hidden(first: Phrase, date: Date) {
+  at = life.dates.find(date) else panic("no such spring")
+  album = packet.packets(life.line(first)[..=at])
+  shown = album[at]
   for frame in frames(shown) {
     seen = draw(shown, frame)
     expect_smiths_seen(shown, frame, seen)
     expect_word_seen(shown, frame, seen)
-    expect_panels_seen(album, Int(chapter), frame, seen)
+    expect_panels_seen(album, at, frame, seen)
   }
 }
 
 test "every frame shows both faces, the word for what landed, and the panels" (
   first: ShortPhrase,
-  chapter: Chapter,
+  date: Date,
 ) {
-  expect_nothing_hidden(first, chapter)
+  expect_nothing_hidden(first, date)
 }
 
 test "they all show beside the widest and lowest plants, in every spring" {
-  expect_nothing_hidden(rhythm.parse(each("o o O .", "!:*v~?^&.o*!*!*!*!")), each(Chapter.all))
+  expect_nothing_hidden(rhythm.parse(each("o o O .", "!:*v~?^&.o*!*!*!*!")), each(life.dates[..12]))
+}
+
+test "they all show for every later pair of smiths, beside a wide and low plant" {
+  chapter = each(Chapter.growth_spurt, Chapter.last_together, Chapter.newcomer)
+  expect_nothing_hidden(rhythm.parse("o o O ."), Date { life: each(2..=10), chapter })
 }
 
 // Frames, lines and columns are counted from 1.
@@ -355,9 +377,9 @@ fn part_grown(shown: Packet, phrase: Phrase, count: Int) -> List<Text> {
 
 test "each part of the plant appears as its beat lands, whoever plays it" (
   first: ShortPhrase,
-  chapter: Chapter,
+  date: Date,
 ) {
-  shown = packet_for(first, chapter)
+  shown = packet_on(first, date)
   spring = shown.spring
   var called = 0, is_fumbled = false
   for frame in frames(shown) {

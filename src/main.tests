@@ -109,9 +109,11 @@ test "a pipe gets every frame as plain whole lines, and the same ones each time"
 test "a whole life can be read from what's printed, in silence and without color" with scenarios {
   with_tool(() => {
     first = rhythm.parse(".oO.")
-    springs = viewer.sheets(run_command(".oO.").stdout).chunks_by(sheet => sheet.year()).list()
+    springs = viewer.sheets(run_command("--springs 1-61 .oO.").stdout)
+      .chunks_by(sheet => sheet.year())
+      .list()
     expect springs.filter_map(sheets => sheets[0].year())
-      == [1, 2, 3, 4, 9, 10, 17, 18, 24, 25, 30, 31]
+      == [1, 2, 3, 4, 9, 10, 17, 18, 24, 25, 30, 31, 32, 33, 34, 39, 40, 47, 48, 54, 55, 60, 61]
 
     var kept = 0
     for sheets in springs {
@@ -119,11 +121,12 @@ test "a whole life can be read from what's printed, in silence and without color
       played = sheets.flat_map(sheet => sheet.landings())
       expect played == sheets[sheets.size - 1].seeds()
 
-      // The call is whole, whoever plays it, and he only plays in it once she's old.
+      // The call is whole, whoever plays it, and the apprentice only plays in it once the master is
+      // old.
       call = played[..first.size + kept]
       expect call.map(beat => beat.stroke).filter(stroke => not stroke.is_odd) == first
-      expect call.any(beat => beat.player == :apprentice) == (17 <= year <= 30)
-      if year is 1 | 3 | 9 | 17 | 24 { kept += 1 }
+      expect call.any(beat => beat.player == :apprentice) == (17 <= year <= 30 or 47 <= year <= 60)
+      if year % 30 is 1 | 3 | 9 | 17 | 24 { kept += 1 }
     }
   })
 }
@@ -178,8 +181,9 @@ fn new_growth(parent: Sheet, child: Sheet) -> Text {
 }
 
 fn expect_descent(first: Phrase) {
-  album = viewer.sheets(run_command("--packets", input: rhythm.written(first)).stdout)
-  expect album.size == 12
+  album =
+    viewer.sheets(run_command("--packets --springs 1-301", input: rhythm.written(first)).stdout)
+  expect album.size == 111
   springs = life.line(first)
   for at in 1..album.size {
     parent = album[at - 1]
@@ -194,6 +198,7 @@ fn expect_descent(first: Phrase) {
       for row in 2..12 { expect child.label(row) == parent.label(row) }
     } else {
       expect child.label(2) == parent.advice(11) and child.label(2) != parent.label(2)
+      expect not album[..at].any(earlier => earlier.label(2) == child.label(2))
       expect child.label(4) == "a sport of" and child.label(5) == parent.label(2)
     }
   }
