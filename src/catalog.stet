@@ -25,6 +25,51 @@ fn older_of_its_kind(mistakes: [Mistake]) -> Size {
   mistakes[..mistakes.size - 1].count(mistake => mistake.stroke == newest.stroke)
 }
 
+// A name is chosen by the newest mistake's kind and by that count. The variety that a spring
+// announces never agrees in both with one that has had a packet.
+pub proof fn varieties_are_counted_apart(first: Phrase, earlier: Int, later: Int) {
+  require 0 <= earlier <= later < life.dates.size
+
+  claim if life.line(first) returns springs
+      and springs[later].kept_mistake() is some(newest)
+      and springs[later].handed_down() returns mistakes
+      and springs[earlier].inherited.last()?.stroke == newest.stroke {
+    older_of_its_kind(springs[earlier].inherited) < older_of_its_kind(mistakes)
+  }
+
+  if life.line(first) returns springs
+      and springs[later].kept_mistake() is some(newest)
+      and springs[later].handed_down() returns mistakes
+      and springs[earlier].inherited.last()?.stroke == newest.stroke {
+    a_longer_history_counts_more(springs[earlier].inherited, mistakes)
+  }
+}
+
+proof fn a_longer_history_counts_more(short: [Mistake], long: [Mistake]) {
+  require 0 < short.size < long.size
+  require every at in 0..short.size { short[at].stroke == long[at].stroke }
+  require short[short.size - 1].stroke == long[long.size - 1].stroke
+
+  spec kind = long[long.size - 1].stroke
+  claim short[..short.size - 1].count(mistake => mistake.stroke == kind)
+    < long[..long.size - 1].count(mistake => mistake.stroke == kind)
+
+  counts_agree(short, long, kind, short.size - 1)
+  prove long[..short.size].count(mistake => mistake.stroke == kind)
+    == long[..short.size - 1].count(mistake => mistake.stroke == kind) + 1
+  prove long[..long.size - 1] == long[..short.size] + long[short.size..long.size - 1]
+}
+
+proof fn counts_agree(short: [Mistake], long: [Mistake], kind: Stroke, count: Int) {
+  require 0 <= count <= short.size <= long.size
+  require every at in 0..short.size { short[at].stroke == long[at].stroke }
+
+  claim short[..count].count(mistake => mistake.stroke == kind)
+    == long[..count].count(mistake => mistake.stroke == kind)
+
+  if count > 0 { counts_agree(short, long, kind, count - 1) }
+}
+
 // The later names are used in turn, and are numbered when they come round again.
 fn later_name(stroke: Stroke, turn: Size) -> Text {
   names = later_names(stroke)

@@ -43,6 +43,12 @@ pub const dates: List<Date> = List.filled_by(1 + 11 * lives, at => {
   }
 })
 
+pub proof fn years_rise() {
+  claim every later in 0..dates.size {
+    every earlier in 0..later { dates[earlier].year() < dates[later].year() }
+  }
+}
+
 // An odd stroke, which slips in before beat `at` of the phrase.
 pub data Fumble { at: Size, stroke: Stroke } where stroke.is_odd
 
@@ -105,6 +111,9 @@ pub fn Spring.first_mistake(self) -> Mistake? {
 // The mistakes in the saved phrase. A new one moves those that come after it along by a beat.
 pub fn Spring.handed_down(self) -> List<Mistake> {
   claim if are_in_place(@inherited, @call) { are_in_place(result, @saved()) }
+  claim if are_apart(@inherited) { are_apart(result) }
+  claim is_handed_on(self, result)
+  claim result.size == @inherited.size + if @kept_mistake() is none { 0 } else { 1 }
 
   newest = @kept_mistake() else return @inherited
   moved = @inherited.map(mistake => Mistake {
@@ -121,6 +130,30 @@ spec fn are_in_place(mistakes: [Mistake], phrase: [Stroke]) -> Bool {
   }
 }
 
+spec fn are_apart(mistakes: [Mistake]) -> Bool {
+  every later in 0..mistakes.size {
+    every earlier in 0..later { mistakes[earlier].at != mistakes[later].at }
+  }
+}
+
+// `mistakes` begins with those that the spring inherited, and then any that it kept. Only their
+// places in the phrase may have moved.
+pub spec fn is_handed_on(spring: Spring, mistakes: [Mistake]) -> Bool {
+  count = spring.inherited.size
+  if mistakes.size < count { return false }
+  has_older = every at in 0..count {
+    mistakes[at].stroke == spring.inherited[at].stroke
+      and mistakes[at].year == spring.inherited[at].year
+  }
+
+  has_older
+    and if spring.date.chapter.outcome == :kept and spring.fumble is some(slip) {
+      count < mistakes.size
+        and mistakes[count].stroke == slip.stroke
+        and mistakes[count].year == spring.date.year()
+    }
+}
+
 spec fn plain_strokes(phrase: [Stroke]) -> [Stroke] { phrase.filter(stroke => not stroke.is_odd) }
 
 pub fn line(first: Phrase) -> List<Spring> uses nothing {
@@ -133,6 +166,16 @@ pub fn line(first: Phrase) -> List<Spring> uses nothing {
     every earlier in 0..later {
       if result[earlier].kept_mistake() is some(mistake) { result[later].call.has(mistake.stroke) }
     }
+  }
+
+  // Kinds of mistake come round again, so each one is also accounted for by itself. It keeps its
+  // entry among the inherited ones, and has a beat of its own.
+  claim every later in 0..result.size {
+    every earlier in 0..later { is_handed_on(result[earlier], result[later].inherited) }
+  }
+
+  claim every spring in result {
+    are_apart(spring.inherited) and spring.call.size == first.size + spring.inherited.size
   }
 
   // The call has each inherited mistake's stroke at that mistake's place.
@@ -158,6 +201,8 @@ pub fn line(first: Phrase) -> List<Spring> uses nothing {
   var springs = List<Spring>(), call = first, inherited = List<Mistake>()
   for count, date in dates {
     invariant springs.size == count
+    invariant every spring in springs { is_handed_on(spring, inherited) }
+    invariant are_apart(inherited) and call.size == first.size + inherited.size
     invariant if count == 0 { call == first } else { springs[0].call == first }
 
     var fumble: Fumble? = none

@@ -37,6 +37,9 @@ pub fn packets(springs: [Spring]) -> List<Packet> {
     made.spring == springs[at] and made.drill.beats == score.of(springs[at])
   }
 
+  // A packet doesn't depend on the other springs.
+  claim every at, made in result { made == packet_of(springs[at]) }
+
   springs.map(spring => packet_of(spring))
 }
 

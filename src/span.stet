@@ -40,5 +40,22 @@ pub fn Span.gap(self) -> Gap? {
 
 // The whole line is planned whatever the span, so the span can't change a spring.
 pub fn Span.springs(self, first: Phrase) -> List<Spring> uses nothing {
+  // They're the line's own springs, in order: all of those in the span, and no others.
+  claim if life.line(first) returns whole {
+    result == whole.filter(spring => @from <= spring.date.year() <= @to)
+  }
+
   life.line(first).filter(spring => @has(spring.date.year()))
+}
+
+pub proof fn a_spring_is_the_same_in_every_span(first: Phrase, one: Span, other: Span) {
+  claim if one.springs(first) returns these and other.springs(first) returns those {
+    every this in these {
+      every that in those {
+        if this.date.year() == that.date.year() { this == that }
+      }
+    }
+  }
+
+  life.years_rise()
 }
