@@ -53,21 +53,6 @@ proof fn a_longer_history_counts_more(short: [Mistake], long: [Mistake]) {
   spec kind = long[long.size - 1].stroke
   claim short[..short.size - 1].count(mistake => mistake.stroke == kind)
     < long[..long.size - 1].count(mistake => mistake.stroke == kind)
-
-  counts_agree(short, long, kind, short.size - 1)
-  prove long[..short.size].count(mistake => mistake.stroke == kind)
-    == long[..short.size - 1].count(mistake => mistake.stroke == kind) + 1
-  prove long[..long.size - 1] == long[..short.size] + long[short.size..long.size - 1]
-}
-
-proof fn counts_agree(short: [Mistake], long: [Mistake], kind: Stroke, count: Int) {
-  require 0 <= count <= short.size <= long.size
-  require every at in 0..short.size { short[at].stroke == long[at].stroke }
-
-  claim short[..count].count(mistake => mistake.stroke == kind)
-    == long[..count].count(mistake => mistake.stroke == kind)
-
-  if count > 0 { counts_agree(short, long, kind, count - 1) }
 }
 
 // The later names are used in turn, and are numbered when they come round again.
