@@ -68,7 +68,7 @@ fn pick(choices: [Text], phrase: [Stroke]) -> Text { choices[rhythm.seed(phrase)
 const wild_names: (Text, List<Text>) =
   ("vulgaris", ["Maud's Old Plain", "Early Cinder", "Common Clinker", "Forge Wonder"])
 
-// No name says whose mistake it was, since any of them may fall to the newcomer.
+// No name says whose mistake it was, since any of them may fall to any apprentice.
 table names_after(stroke: Stroke) -> (Text, List<Text>) {
   :ring     => ("sonans", ["Wrong-End Bell", "Wake-the-Village"])
   :bounce   => ("geminata", ["Twice Shy", "Hiccup Cherry"])

@@ -11,7 +11,7 @@ pub data Cue { beat: Beat, phase: Phase }
 pub type Pose = lowered | poised | raised | struck
 pub type Face = calm | glad | startled | stern | wincing | absent
 
-// He is playing one of her beats.
+// The apprentice is playing one of the master's beats.
 pub fn is_fill(beat: Beat) -> Bool { beat.pass == :call and beat.player == :apprentice }
 
 pub fn pose(player: Player, cue: Cue?) -> Pose {
@@ -24,7 +24,7 @@ pub fn pose(player: Player, cue: Cue?) -> Pose {
 
   now = cue else return :lowered
   if now.beat.player != player {
-    // When she misses a beat, her hammer hangs in the air.
+    // When the master misses a beat, that hammer hangs in the air.
     return if is_fill(now.beat) { :poised } else { :lowered }
   }
 

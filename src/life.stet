@@ -7,7 +7,8 @@ import ./rhythm { Phrase, Stroke }
 // What comes of the apprentice's answer: it's right, or it has a fumble that is dropped or kept.
 pub type Outcome = faultless | dropped | kept
 
-// Everyone's life has these chapters. The first rhythm decides which mistakes are made, and where.
+// Every life has these chapters, in these of its own years. The first rhythm decides which mistakes
+// are made, and where.
 pub table Chapter | year: Int | outcome: Outcome {
   arrival         | 1         | :kept
   showing_off     | 2         | :dropped
