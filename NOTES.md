@@ -27,8 +27,8 @@
   9, 17, 24 and 31, and dropped in 2 and 10. The first rhythm decides which fumbles they are, where
   they fall, and the wording of names and advice.
 - A fumble is one extra stroke, and no kind of fumble is made twice in a life, counting both ends.
-- The old apprentice is the next master, on the left. Masters wear spectacles from year 18 of a life,
-  and sit from year 25. Only men grow beards. The pear tree stays grown.
+- The old apprentice is the next master, on the left. Masters wear spectacles from year 18 of a
+  life, and sit from year 25. Only men grow beards. The pear tree stays grown.
 - A newcomer's spring shows the last master's things on the stool, in that master's color.
 - Springs 32 to 61 have their own advice, opening lines and verdicts. After that, a life has the
   wording of the life before last, with its own people's names.
@@ -46,8 +46,8 @@
 - The word `(rest)` stands right beside its player's lowered hammer, on the anvil's side: `▀▀▀(rest)`
   for the master, and `(rest)▀▀▀` for the apprentice.
 - The master misses blows in years 17 to 30 of each life, and this apprentice's mistakes go last.
-  The first rhythm and earlier apprentices' mistakes count as the master's own, whatever their marks.
-  The last blow left is this apprentice's first mistake.
+  The first rhythm and earlier apprentices' mistakes count as the master's own, whatever their
+  marks. The last blow left is this apprentice's first mistake.
 - A rhythm needs one blow, and may be any length. Spaces and `|` in it are ignored. A tall plant or
   a long score makes a taller packet, and one that doesn't fit the window scrolls.
 - `--springs` takes one year or one span, in digits, from 1 to 301. Any other form, or a missing
