@@ -1,5 +1,10 @@
 # Notes
 
+## Open question
+- What should `--compact` do when the row under the top border isn't empty sky? A tall plant has its
+  top petals there, as in spring 1 of `OOOOOOOO`, and most of the smith's own springs from 114 on.
+  Leaving the row out would break rule 8, so for now such a spring keeps it, and is no shorter.
+
 ## Rules that must always hold
 1. The same phrase always grows the same plant: heavy strokes lengthen the stem, light ones open
    leaves, and rests curl into tendrils.
@@ -16,10 +21,14 @@
 9. Nothing ever hides a face, the word for what landed, the label, the advice or the caption.
 10. Every beat of the score is shown, rests included, and leaves its seed in its player's furrow.
 11. A frame is printed over the last only if the window is at least as wide as the packet, and
-    taller. Earlier packets are never printed over.
+    taller than the rows that are printed. Earlier packets are never printed over.
 12. A spring is the same, frame for frame, whichever span it's played in.
 13. No two varieties in a line share a name.
 14. The two at the anvil can always be told apart without color.
+15. All the frames of a spring are equally tall, and a spring that plays in place leaves just its
+    finished packet in the scrollback.
+16. `--compact` leaves out at most the row under the top border, and changes no other row, no frame
+    and no timing. Without it, every row is printed, however small the window.
 
 ## Other rules
 - A line has ten lives, and a newcomer's spring both ends one and begins the next. Every life has
@@ -50,6 +59,8 @@
   marks. The last blow left is this apprentice's first mistake.
 - A rhythm needs one blow, and may be any length. Spaces and `|` in it are ignored. A tall plant or
   a long score makes a taller packet, and one that doesn't fit the window scrolls.
+- `--compact` goes spring by spring. If the flower will reach the row under the top border, every
+  frame of that spring keeps the row, even before the flower opens. Every other spring loses it.
 - `--springs` takes one year or one span, in digits, from 1 to 301. Any other form, or a missing
   value, is refused with the option's limits. A span with no packet is refused with the nearest
   springs that have one. Both exit with code 2, before a rhythm is asked for or read. If the option
