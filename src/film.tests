@@ -145,6 +145,39 @@ test "a finished packet shows its whole plant" (first: Phrase) {
   }
 }
 
+fn is_strip_empty(shown: Packet, frame: Frame) -> Bool {
+  draw(shown, frame).rows[1][2..77].all(cell => cell.glyph == ' ')
+}
+
+fn expect_strip_known(shown: Packet) {
+  expect shown.has_empty_strip == frames(shown).all(frame => is_strip_empty(shown, frame))
+}
+
+// Enough stem to bring most plants near the top of their packets.
+type Stems = Int where 0 <= it <= 9
+
+test "a packet has an empty strip just when no frame draws in it" (
+  first: ShortPhrase,
+  stems: Stems,
+  date: Date,
+) {
+  expect_strip_known(packet_on(List.filled(stems, Stroke.heavy) + first, date))
+}
+
+test "a flower reaches the strip unless its plant is short, or a dropped fumble raised the sky" {
+  (marks, chapter, is_empty) = each(
+    ("OOOOOOO", Chapter.arrival, true),
+    ("OOOOOOOO", Chapter.arrival, false),
+    ("OOOOOOOO", Chapter.showing_off, false),
+    // Spring 1's mistake fills the top joint, so spring 2's fumble climbs a runner before it drops.
+    ("OOOOOOOOooooo", Chapter.arrival, false),
+    ("OOOOOOOOooooo", Chapter.showing_off, true),
+  )
+  shown = packet_for(rhythm.parse(marks), chapter)
+  expect shown.has_empty_strip == is_empty
+  expect_strip_known(shown)
+}
+
 // Fails unless the frame has this text, in this ink, from `start` on.
 fn expect_written(seen: Canvas, start: Point, text: Str, ink: Ink) {
   cells = seen.rows[start.y][start.x..start.x + text.char_count()]

@@ -13,3 +13,8 @@ test "a mistake changes the flower's color, and leaves it in the family" (phrase
   expect child.ink != parent.ink
   expect Int(parent.fullness) <= Int(child.fullness) <= Int(parent.fullness) + 1
 }
+
+// Every saved phrase has a mistake, so a plant's height says just where its finished flower ends.
+test "a flower with a mistake in it fills its whole height" {
+  expect petals(each(Family.all), fullness_with(each(1..=6))).size + 1 == height
+}

@@ -19,11 +19,15 @@ const mistakes_listed = 5
 const anvil_height = 3
 const advice_corner = Point { x: width - margin - panel_width, y: 2 }
 
+// The strip is the top row of sky, between the title and the label.
+pub const strip_row = 1
+
 // `sky` is the rows between the border and the anvil.
 pub type Packet {
   pub readonly spring: Spring,
   pub readonly variety: Variety,
   pub readonly drill: Drill,
+  pub readonly has_empty_strip: Bool,  // in every frame of the spring
   parent: Variety?,
   sky: Int,
 }
@@ -45,12 +49,15 @@ pub fn packets(springs: [Spring]) -> List<Packet> {
 
 // A packet follows from its own spring alone, so it's the same whichever others are played.
 fn packet_of(spring: Spring) -> Packet uses nothing {
+  sky = max(least_sky, plant.grow(spring.answer()).height())
   Packet {
     spring,
     variety: catalog.variety(spring.call, spring.inherited),
     drill: Drill(score.of(spring)),
+    // Only a flower can reach the strip, and only the plant that's saved comes into flower.
+    has_empty_strip: plant.grow(spring.saved()).height() < sky,
     parent: parent_of(spring),
-    sky: max(least_sky, plant.grow(spring.answer()).height()),
+    sky,
   }
 }
 
