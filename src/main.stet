@@ -13,6 +13,7 @@ data Options {
   tempo: projector.Tempo = 150,     // beats a minute
   packets: Bool,                    // print only each spring's finished packet
   scroll: Bool,                     // print each frame below the last, and never move the cursor
+  compact: Bool,                    // leave out the row under the title, unless a flower needs it
   color: Bool,                      // use color even in a pipe
 }
 
@@ -90,6 +91,7 @@ fn main() -> u8 {
   settings = projector.Settings {
     tempo: options.tempo,
     scrolls: options.scroll,
+    is_compact: options.compact,
     forces_color: options.color,
   }
 

@@ -608,3 +608,69 @@ test "so is any other form, with the option's limits" with scenarios {
       == CommandResult { exit_code: 2, stderr: refusal }
   })
 }
+
+// Takes the line under each top border out of what was printed.
+fn without_strips(printed: Str) -> Text {
+  var kept = "", is_strip = false
+  for line in printed.lines() {
+    if not is_strip { kept.add("{line}\n") }
+    is_strip = line.contains("SEEDS FROM THE ANVIL")
+  }
+
+  kept
+}
+
+test "--compact leaves out the strip and nothing else, with any other option" with scenarios {
+  with_tool(() => {
+    (arguments, input) = each(
+      ("--compact --packets 'O o o O . O o . O'", ""),
+      ("--packets --springs 32 --compact", "\n"),
+      ("--compact --scroll --springs 2 O", ""),
+      ("--springs 24-31 --compact --packets", "o o O .\n"),
+      ("--packets --color --springs 1 --compact -xX", ""),
+      ("--color --tempo 60 --springs 1 --compact -- X x", ""),
+    )
+    full = run_command(arguments.replace("--compact", ""), input: input)
+    expect full.exit_code == 0
+    expect run_command(arguments, input: input)
+      == CommandResult { stdout: without_strips(full.stdout), stderr: full.stderr }
+  })
+}
+
+test "--compact keeps the strip all through a spring whose flower reaches it" with scenarios {
+  with_tool(() => {
+    arguments = each("--springs 1-4 OOOOOOOO", "--packets OOOOOOOO", "--springs 114 OooO.Oo.O")
+    expect run_command("--compact {arguments}")
+      == CommandResult { stdout: run_command(arguments).stdout }
+  })
+}
+
+test "all down a line, --compact takes every empty strip, and never a petal" (first: Phrase)
+    with scenarios {
+  with_tool(() => {
+    marks = rhythm.written(first)
+    var expected = ""
+    for sheet in viewer.sheets(run_command("--packets --springs 1-301", input: marks).stdout) {
+      for row in 0..sheet.rows.size {
+        if row == 1 and sheet.text(row, 2, 77).is_blank() { continue }
+        expected.add("{sheet.text(row, 0, 79)}\n")
+      }
+    }
+
+    expect run_command("--compact --packets --springs 1-301", input: marks).stdout == expected
+  })
+}
+
+test "--compact is in the help, takes no value, and doesn't excuse a bad span" with scenarios {
+  with_tool(() => {
+    expect run_command("--help").stdout
+      .contains("--compact       leave out the row under the title")
+    expect run_command("--compact=yes O") == CommandResult {
+      exit_code: 2,
+      stderr: "anvil: --compact doesn't take a value (see --help)\n",
+    }
+
+    refusal = "anvil: --springs has no packet in it: the nearest springs with one are 4 and 9\n"
+    expect run_command("--compact --springs 5-8") == CommandResult { exit_code: 2, stderr: refusal }
+  })
+}

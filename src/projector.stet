@@ -6,7 +6,7 @@ import ./packet { Packet }
 
 pub type Tempo = Int where it >= 1, "has to be at least 1"
 
-pub data Settings { tempo: Tempo, scrolls: Bool, forces_color: Bool }
+pub data Settings { tempo: Tempo, scrolls: Bool, is_compact: Bool, forces_color: Bool }
 
 // Both halves of every beat, played or rested, last equally long. The other frames are held for
 // long enough to read them.
@@ -25,14 +25,24 @@ fn palette(settings: Settings) -> colors.ColorSupport {
   if settings.forces_color { :ansi256 } else { terminal.palette(:output) }
 }
 
+// A spring whose flower reaches the strip keeps it from its first frame, so as not to change
+// height.
+fn omits_strip(shown: Packet, settings: Settings) -> Bool {
+  settings.is_compact and shown.has_empty_strip
+}
+
 // The cursor can't go back over lines that have wrapped, or scrolled off the top.
-fn can_overprint(shown: Packet) -> Bool {
+fn can_overprint(height: Int) -> Bool {
   :ok(columns, rows) = Terminal.size(:output) else return false
-  terminal.palette(:output) != :plain and packet.width <= columns and shown.height() < rows
+  terminal.palette(:output) != :plain and packet.width <= columns and height < rows
 }
 
 spec fn is_on_terminal() -> Bool {
   every Terminal.is_terminal(stream) returned answer { stream != :output or answer }
+}
+
+spec fn rows_printed(shown: Packet, settings: Settings) -> Int {
+  if settings.is_compact and shown.has_empty_strip { shown.height() - 1 } else { shown.height() }
 }
 
 // The last frame stays where it is, so that the scrollback becomes an album of packets.
@@ -60,19 +70,20 @@ pub fn play(shown: Packet, settings: Settings) {
   // that, unwrapped, with a line left for the cursor.
   claim before print_frame(_, _, _, cursor_move) {
     cursor_move == ""
-      or (cursor_move == "\u{1b}[{shown.height()}F"
+      or (cursor_move == "\u{1b}[{rows_printed(shown, settings)}F"
         and print_frame.calls.size > 0
         and not settings.scrolls
         and last Terminal.size(stream) returned :ok(columns, rows)
         and stream == :output
         and columns >= packet.width
-        and rows >= shown.height() + 1)
+        and rows >= rows_printed(shown, settings) + 1)
   }
 
   is_watched = Terminal.is_terminal(:output)
+  height = shown.height() - if omits_strip(shown, settings) { 1 } else { 0 }
   for frame in film.frames(shown) {
-    overprints = is_watched and frame != :opening and not settings.scrolls and can_overprint(shown)
-    print_frame(shown, frame, settings, if overprints { "\u{1b}[{shown.height()}F" } else { "" })
+    overprints = is_watched and frame != :opening and not settings.scrolls and can_overprint(height)
+    print_frame(shown, frame, settings, if overprints { "\u{1b}[{height}F" } else { "" })
     if is_watched { _ = Timer.sleep(hold(frame, settings.tempo)) }
   }
 }
@@ -83,5 +94,7 @@ pub fn print_finished(shown: Packet, settings: Settings) {
 
 // A frame is printed in one piece, so that it doesn't flicker.
 fn print_frame(shown: Packet, frame: Frame, settings: Settings, cursor_move: Str) {
-  Console.print(cursor_move + film.draw(shown, frame).lines(palette(settings)).join("\n"))
+  var lines = film.draw(shown, frame).lines(palette(settings))
+  if omits_strip(shown, settings) { _ = lines.remove(packet.strip_row) }
+  Console.print(cursor_move + lines.join("\n"))
 }

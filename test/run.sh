@@ -38,6 +38,14 @@ echo X..X..X...X.X... | prints '2527950085 8250' --springs 5-17 --packets
 prints '1157943398 45321' --springs 4 O
 prints '3598368420 5262' --packets --springs 26-31 -xX
 
+# These lose the strip of sky under the title, but only with --compact.
+prints '1426038564 30020' --compact --packets 'O o o O . O o . O'
+echo | prints '2559589790 2552' --packets --springs 32 --compact
+prints '2766043674 43339' --compact --scroll --springs 2 O
+echo 'o o O .' | prints '2968463491 9994' --springs 24-31 --compact --packets
+prints '1871331221 6694' --packets --color --springs 1 --compact -xX
+prints '2644547570 2758' --packets --springs 61 'O o o O . O o . O'
+
 # Every frame of a whole line is the same, however it's cut into spans.
 for span in 1-31 32 33-100 101-300 301; do "$PROGRAM" --color --springs $span 'O .'; done | cksum > parts
 prints "$(cat parts)" --color --springs 1-301 'O .'
