@@ -674,3 +674,53 @@ test "--compact is in the help, takes no value, and doesn't excuse a bad span" w
     expect run_command("--compact --springs 5-8") == CommandResult { exit_code: 2, stderr: refusal }
   })
 }
+
+test "with --compact, the smith's own life plays in place in 23 rows" with scenarios {
+  with_tool(() => {
+    left = scrollback(play_in_window("--compact", "O o o O . O o . O", 80, 23), 80, 23)
+    expect left.lines().size == 264 and left == without_strips(album_of("1-31"))
+  })
+}
+
+test "it scrolls in 22 rows, with --scroll, or without --compact" with scenarios {
+  with_tool(() => {
+    (options, rows, height) =
+      each(("--compact", 22, 22), ("--compact --scroll", 23, 22), ("", 23, 23))
+    left = scrollback(play_in_window(options, "O o o O . O o . O", 80, rows), 80, rows)
+    expect viewer.sheets(left).map(sheet => sheet.rows.size) == List.filled(700, height)
+    expect left == run_command("{options} OooO.Oo.O").stdout
+  })
+}
+
+test "a spring that keeps its strip needs a row more of the window than one that loses it"
+    with scenarios {
+  with_tool(() => {
+    // Both packets have 30 rows in full, and only the later one's flower reaches the strip.
+    expect [182, 183].map(year => packet_of(year).rows.size) == [30, 30]
+    (rows, earlier, later) =
+      each((29, "", ""), (30, "--packets", ""), (31, "--packets", "--packets"))
+    expected = without_strips(run_command("{earlier} --springs 182 OooO.Oo.O").stdout)
+      + run_command("{later} --springs 183 OooO.Oo.O").stdout
+
+    sent = play_in_window("--compact --springs 182-183", "OooO.Oo.O", 80, rows)
+    expect scrollback(sent, 80, rows) == expected
+  })
+}
+
+// How many frames have been printed, at every quarter of a beat until the program ends.
+fn pace(options: Str) -> List<Int> {
+  show = start_command("{options} --tempo 60 --springs 1-2 O.", has_terminal: true)
+  var counts = List<Int>()
+  _ = tasks.sleep(125ms)
+  while show.exit_code() is none {
+    counts.push(show.terminal_output().count("SEEDS FROM"))
+    _ = tasks.sleep(250ms)
+  }
+
+  expect show.exit_code() == 0
+  counts
+}
+
+test "--compact changes no frame's timing" with scenarios {
+  with_tool(() => { expect pace("--compact") == pace("") })
+}

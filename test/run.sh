@@ -59,6 +59,10 @@ test "$(grep -o -e '◢◤' -e '◥◣' album | wc -l)" -eq 120000
 test "$(grep -c 'SEEDS FROM THE ANVIL' album)" = 2
 test "$(grep -o -e '◢◤' -e '◥◣' album | wc -l)" -eq 20000
 
+# All that --compact takes from a plant so tall is the strips that have nothing in them.
+"$PROGRAM" --packets "$long" | sed '/SEEDS FROM THE ANVIL/{n;/^║) *(║$/d;}' | cksum > trimmed
+prints "$(cat trimmed)" --compact --packets "$long"
+
 code=0
 "$PROGRAM" 'O z' > out 2> err || code=$?
 test "$code" = 2
