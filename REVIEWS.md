@@ -43,3 +43,47 @@ that a spring leaves just its finished packet.
 - Real pseudo-terminals: the ticket's four windows, 78 and 79 columns, no size, `NO_COLOR`, several
   values of `TERM`, Ctrl-C, Ctrl-D, a mistyped rhythm, and the whole line in place in 37 rows. In
   tmux: resizing during a spring, Enter and Ctrl-Z.
+
+## 2027-01-06, a second review, at 47f7fa8
+One more small bug on a terminal, which spoils only a border. The code is the same as above.
+
+### Bug: a key pressed between two springs spoils the next packet's top border
+**Input.** In tmux, run `tmp/main --springs 1-2 OooO.Oo.O`. Spring 1's finished packet stands still
+for six seconds, from about 17 seconds in. Press Space or the down arrow once then, as if to go on.
+
+**The right answer.** Two finished packets, with their usual borders. NOTES.md's rule 15 says that
+a spring leaves just its finished packet, and README.md warns only of Enter's spare line. A letter
+or an arrow in the middle of a spring leaves no trace.
+
+**What it did.** With Space, at 80 by 24, spring 2's top border ended in `<❖>╗╗`. With the arrow, at
+100 by 24, it ended in `<❖>╗<❖>╗`. Both stayed on the finished packet. With the arrow at 80 by 24, a
+second title was left in the scrollback:
+
+    ^[[B╔<❖>═══<❖>═══<❖>═══╡    SEEDS FROM THE ANVIL · SPRING 2    ╞═══<❖>═══<❖>═══<
+    ╔<❖>═══<❖>═══<❖>═══╡    SEEDS FROM THE ANVIL · SPRING 2    ╞═══<❖>═══<❖>═══<❖>╗
+
+Spring 1 gets a second title too, if `O o .` is ended at the prompt by Ctrl-D twice, with no Enter.
+
+### For the owner to decide
+- **A row copied from a packet can sow the wrong phrase, with no warning.** README.md says that you
+  can copy a phrase from any packet, but not which marks to take. The smith's own spring 18 has 13
+  beats. Maud's row sows 11, without those that she missed, and Tam's sows 15, with his fills first.
+  Only his answer is the phrase. Should README.md say what to copy?
+- **The caption for her first missed beat can be too brief to read.** In spring 17 of `.O..oo`, "Her
+  hammer hangs in the air. His is already there." stays for 0.6 seconds. It's as brief in 12 of the
+  1,086 plain rhythms of up to six beats. In the smith's own it stays for over four seconds.
+- **With 16 colors, a mistake doesn't always shift the color,** though NOTES.md says that each does.
+  With `TERM=xterm`, the smith's own varieties of springs 2 and 4 are named in the same bright red.
+
+### What I tried
+- 40 rhythms through all 111 packets, most with mistakes' marks. A separate script checked the order
+  in which blows are missed, the last blow left, that no fumble is made twice in a life, the label's
+  marks and years, and when masters wear spectacles and sit. All were right.
+- 144 calls from five springs of those lines, sown again. Each raised the same plant as in its own
+  line, in glyphs and in color.
+- Frames read by eye: springs 17 to 33, a score that wraps, and a fumble dropped from a runner.
+  README.md's picture is a real frame, and its heights for the smith's own line are right.
+- The color codes under 22 settings of the environment. With 16 colors, no ink is black on black.
+- Captions timed on a real clock, five signals during a spring, and more forms of the options.
+- In tmux: keys during and between springs, Ctrl-S and Ctrl-Q, two lines typed at the prompt, and
+  the prompt with the output piped into `less`.
