@@ -1,10 +1,5 @@
 # Notes
 
-## Open question
-- What should `--compact` do when the row under the top border isn't empty sky? A tall plant has its
-  top petals there, as in spring 1 of `OOOOOOOO`, and most of the smith's own springs from 114 on.
-  Leaving the row out would break rule 8, so for now such a spring keeps it, and is no shorter.
-
 ## Rules that must always hold
 1. The same phrase always grows the same plant: heavy strokes lengthen the stem, light ones open
    leaves, and rests curl into tendrils.
