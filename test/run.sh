@@ -46,6 +46,14 @@ echo 'o o O .' | prints '2968463491 9994' --springs 24-31 --compact --packets
 prints '1871331221 6694' --packets --color --springs 1 --compact -xX
 prints '2644547570 2758' --packets --springs 61 'O o o O . O o . O'
 
+# A pipe gets none of what's done for a terminal: no warning, no new line and no other color.
+prints '976080139 131491' --springs 17 .O..oo
+printf 'O o .' | prints '1576963306 2517' --packets --springs 1
+prints '622390601 2707' --packets --compact --springs 1 X..X..X...X.X...
+prints '2878783390 22165' --packets --color --springs 2-4 'O o o O . O o . O'
+prints '4227222599 2503' --packets --compact --springs 1 OOOOOOOO
+prints '786061399 69720' --scroll --springs 18 O
+
 # Every frame of a whole line is the same, however it's cut into spans.
 for span in 1-31 32 33-100 101-300 301; do "$PROGRAM" --color --springs $span 'O .'; done | cksum > parts
 prints "$(cat parts)" --color --springs 1-301 'O .'
