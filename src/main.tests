@@ -724,3 +724,62 @@ fn pace(options: Str) -> List<Int> {
 test "--compact changes no frame's timing" with scenarios {
   with_tool(() => { expect pace("--compact") == pace("") })
 }
+
+// A terminal that the program shares with the shell, and with the echo of what's typed. `sent` is
+// all that it has been sent by any of them.
+type Window { show: HostProcess, columns: Int, rows: Int, sent: Text = "", bytes_read: Size = 0 }
+
+fn Window.new(arguments: Str, columns: Int = 80, rows: Int = 24) -> Window {
+  show = start_command(arguments, has_terminal: true)
+  show.resize(columns, rows)
+  Window { show, columns, rows }
+}
+
+// Adds text from someone else, after all that the program has printed so far.
+fn Window.print(edit self, text: Str) {
+  printed = @show.terminal_output()
+  @sent.add(printed[@bytes_read..] + text.replace("\n", "\r\n"))
+  @bytes_read = printed.size
+}
+
+fn Window.frames_printed(self) -> Int { @show.terminal_output().count("SEEDS FROM THE ANVIL ·") }
+
+fn Window.suspend_while_printing(edit self, text: Str) {
+  @show.signal(:stop)
+  _ = tasks.sleep(1s)
+  @print(text)
+  @show.signal(:cont)
+}
+
+// Waits for the program to end, and returns what's left from the first packet on.
+fn Window.finish(edit self) -> Text {
+  expect @show.wait_for_exit(1h) == 0
+  @print("")
+  scrollback(@sent, @columns, @rows)
+}
+
+// Every frame of a run, as a pipe gets it.
+fn frames_of(arguments: Str) -> List<Text> {
+  run_command(arguments).stdout
+    .split_text("╝\n")
+    .filter(rows => rows != "")
+    .map(rows => "{rows}╝\n")
+}
+
+fn without_blank_lines(text: Str) -> Text {
+  text.lines().filter(line => not line.is_blank()).map(line => "{line}\n").join("")
+}
+
+test "after Ctrl-Z and fg, a spring finishes below what was printed meanwhile" with scenarios {
+  with_tool(() => {
+    arguments = "--tempo 600 --springs 1 OooO.Oo.O"
+    other = each(run_command("--packets --springs 24 O").stdout, "")
+    shell = "^Z\n[1]+  Stopped\n{other}$ fg\nanvil {arguments}\n"
+
+    var window = Window(arguments)
+    _ = tasks.sleep(2.01s)
+    interrupted = frames_of(arguments)[window.frames_printed() - 1]
+    window.suspend_while_printing(shell)
+    expect without_blank_lines(window.finish()) == interrupted + shell + album_of("1")
+  })
+}
