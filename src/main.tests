@@ -783,3 +783,48 @@ test "after Ctrl-Z and fg, a spring finishes below what was printed meanwhile" w
     expect without_blank_lines(window.finish()) == interrupted + shell + album_of("1")
   })
 }
+
+// The program runs for some hundredths of a second, and then stands while others print some lines.
+// A prompt leaves the cursor partway along a row.
+data Suspension { after: Hundredths, lines: LineCount, ends_in_prompt: Bool }
+type Hundredths = Int where 1 <= it <= 300
+type LineCount = Int where 0 <= it <= 30
+type Suspensions = List<Suspension> where it.size <= 5
+
+test "however it's suspended, a spring skips no frame and covers nothing but its own last one" (
+  suspensions: Suspensions,
+  is_compact: Bool,
+  is_tall: Bool,
+) with scenarios {
+  with_tool(() => {
+    arguments = "--tempo 600 --springs 1-2 {if is_compact { "--compact" } else { "" }} O."
+    frames = frames_of(arguments)
+    var window = Window(arguments, rows: if is_tall { 60 } else { 24 })
+
+    // What others printed, by the number of frames that came before it.
+    var others = Map<Int, Text>()
+    for suspension in suspensions {
+      _ = tasks.sleep(10ms * suspension.after + 1ms)
+      if window.show.exit_code() is not none { break }
+      lines = List.filled_by(suspension.lines, line => "line {line}\n").join("")
+      text = "^Z\n" + lines + if suspension.ends_in_prompt { "$" } else { "" }
+      others.get_or_insert(window.frames_printed(), "").add(text)
+      window.suspend_while_printing(text)
+    }
+
+    left = window.finish()
+    expect window.frames_printed() == frames.size
+
+    var expected = ""
+    for at, frame in frames {
+      is_finished = frames.get(at + 1)?.lines().first() != frame.lines().first()
+      if others.get(at + 1) is some(text) {
+        expected.add("{frame}{text}\n")
+      } else if is_finished {
+        expected.add(frame)
+      }
+    }
+
+    expect without_blank_lines(left) == without_blank_lines(expected)
+  })
+}
