@@ -16,12 +16,13 @@
 9. Nothing ever hides a face, the word for what landed, the label, the advice or the caption.
 10. Every beat of the score is shown, rests included, and leaves its seed in its player's furrow.
 11. A frame is printed over the last only if the window is at least as wide as the packet, and
-    taller than the rows that are printed. Earlier packets are never printed over.
+    taller than the rows that are printed. Earlier packets are never printed over. Being suspended
+    and continued never makes a spring cover anything but its own last frame.
 12. A spring is the same, frame for frame, whichever span it's played in.
 13. No two varieties in a line share a name.
 14. The two at the anvil can always be told apart without color.
 15. All the frames of a spring are equally tall, and a spring that plays in place leaves just its
-    finished packet in the scrollback.
+    finished packet in the scrollback, and any frame at which it was suspended.
 16. `--compact` leaves out at most the row under the top border, and changes no other row, no frame
     and no timing. Without it, every row is printed, however small the window.
 
@@ -63,6 +64,8 @@
 - An argument that has only a rhythm's marks is part of the rhythm, even if it begins with a dash,
   as `-xX` and `-v` do.
 - In a window that's too narrow, a warning stays for four seconds, and then the packets play anyway.
+- When a spring that plays in place is continued, its next frame begins a row below the cursor, so
+  `fg` is followed by a blank line. No frame is skipped.
 - The window is measured again for every frame. A dumb terminal always scrolls.
 - Only the first line of piped input is the rhythm, and a blank one means the smith's own.
 - A mistyped rhythm is asked for again at a terminal. From a pipe or the command line, it ends the

@@ -102,12 +102,11 @@ fn main() -> u8 {
     _ = Timer.sleep(4s)  // The first packet will wrap, and push this off the top.
   }
 
-  for shown in packet.packets(options.springs.springs(first)) {
-    if options.packets {
-      projector.print_finished(shown, settings)
-    } else {
-      projector.play(shown, settings)
-    }
+  album = packet.packets(options.springs.springs(first))
+  if options.packets {
+    for shown in album { projector.print_finished(shown, settings) }
+  } else {
+    projector.play_all(album, settings)
   }
 
   0

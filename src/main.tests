@@ -1,4 +1,5 @@
 // These tests run the real main on a simulated machine.
+import sim
 import tasks
 import extra/tui
 import server/scenarios { CommandResult, HostProcess, becomes_true, run_command, start_command }
@@ -253,6 +254,8 @@ fn watch(rhythm_marks: Str, tempo: Int) -> List<Sheet> {
 test "all through a life, blows, rests, fumbles and fills each land one beat after the last"
     with scenarios {
   with_tool(() => {
+    // The simulator would charge 2 ms for each look at the signals, which adds up over a life.
+    sim.set_max_delay(0ms)
     springs = watch(".Oo", 75).chunks_by(sheet => sheet.year()).list()
     expect springs.size == 12
     for count, spring in life.line(rhythm.parse(".Oo"))[..12] {

@@ -1,5 +1,6 @@
 // Prints frames as whole lines. On a terminal it keeps time, and prints each frame over the last.
 import colors
+import sockets { SignalQueue }
 import terminal
 import ./film { Frame }
 import ./packet { Packet }
@@ -45,16 +46,25 @@ spec fn rows_printed(shown: Packet, settings: Settings) -> Int {
   if settings.is_compact and shown.has_empty_strip { shown.height() - 1 } else { shown.height() }
 }
 
-// The last frame stays where it is, so that the scrollback becomes an album of packets.
-pub fn play(shown: Packet, settings: Settings) {
+// The last frame of each spring stays where it is, so that the scrollback becomes an album.
+pub fn play_all(album: [Packet], settings: Settings) {
+  sockets.receive_signals([:cont], continues => {
+    for shown in album { play(shown, settings, continues) }
+  })
+}
+
+fn play(shown: Packet, settings: Settings, continues: SignalQueue) {
   // Every frame is printed, in order.
   claim print_frame.calls.size == film.frames(shown).size
-  claim before print_frame(printed, frame, _, _) {
-    printed == shown and film.frames(shown).get(print_frame.calls.size) == frame
+  claim before print_frame(text) {
+    last frame_text(drawn, frame, _) returned made
+      and made == text
+      and drawn == shown
+      and film.frames(shown).get(print_frame.calls.size) == frame
   }
 
   // On a terminal, each frame is held once before the next is printed.
-  claim before print_frame(_, _, _, _) {
+  claim before print_frame(_) {
     if is_on_terminal() { Timer.sleep.calls.size == print_frame.calls.size }
   }
 
@@ -62,39 +72,92 @@ pub fn play(shown: Packet, settings: Settings) {
 
   // Each half of a beat is held for half a beat, whatever its stroke and whoever plays it.
   claim before Timer.sleep(time) {
-    last print_frame(_, frame, _, _) returned _
+    last frame_text(_, frame, _) returned _
       and if frame is :playing(_, _) { time == 30s / settings.tempo }
   }
 
-  // The cursor only goes back over this spring's last frame, and only if the window holds all of
-  // that, unwrapped, with a line left for the cursor.
-  claim before print_frame(_, _, _, cursor_move) {
-    cursor_move == ""
-      or (cursor_move == "\u{1b}[{rows_printed(shown, settings)}F"
-        and print_frame.calls.size > 0
-        and not settings.scrolls
-        and last Terminal.size(stream) returned :ok(columns, rows)
-        and stream == :output
-        and columns >= packet.width
-        and rows >= rows_printed(shown, settings) + 1)
+  // The cursor only moves if the window holds the whole packet, unwrapped, with a line left for the
+  // cursor. It only goes back over this spring's last frame.
+  claim before move_cursor(move) {
+    not settings.scrolls
+      and last Terminal.size(stream) returned :ok(columns, rows)
+      and stream == :output
+      and columns >= packet.width
+      and rows >= rows_printed(shown, settings) + 1
+      and if move is :back(count) {
+        count == rows_printed(shown, settings) and print_frame.calls.size > 0
+      }
   }
 
   is_watched = Terminal.is_terminal(:output)
   height = shown.height() - if omits_strip(shown, settings) { 1 } else { 0 }
   for frame in film.frames(shown) {
-    overprints = is_watched and frame != :opening and not settings.scrolls and can_overprint(height)
-    print_frame(shown, frame, settings, if overprints { "\u{1b}[{height}F" } else { "" })
+    // Drawing can be slow, so it's done before the cursor is placed.
+    text = frame_text(shown, frame, settings)
+    if is_watched and not settings.scrolls and can_overprint(height) {
+      place_cursor(frame, height, continues)
+    }
+
+    print_frame(text)
     if is_watched { _ = Timer.sleep(hold(frame, settings.tempo)) }
   }
 }
 
+// While the program is suspended, others print below its last frame, and the next goes below that.
+fn place_cursor(frame: Frame, height: Int, continues: SignalQueue) {
+  // It goes back once at most, over the last frame, and not if it knows that it was suspended.
+  claim move_cursor(Move.back(height)).calls.size <= 1
+  claim before move_cursor(move) {
+    if move is :back(rows) {
+      rows == height and frame != :opening and last was_continued returned false
+    }
+  }
+
+  // It may be suspended just as it goes back, so it asks again before anything is covered.
+  claim after move_cursor(move) returned _ {
+    if move is :back(_) {
+      was_continued returned false or move_cursor(Move.forward(height)) called
+    }
+  }
+
+  if was_continued(continues) {
+    move_cursor(:next_row)
+  } else if frame != :opening {
+    move_cursor(:back(height))
+    if was_continued(continues) {
+      move_cursor(:forward(height))
+      move_cursor(:next_row)
+    }
+  }
+}
+
+// Whether the program has been continued since this was last asked.
+fn was_continued(continues: SignalQueue) -> Bool { continues.next(wait: 0s) is not none }
+
+// Each ends at the start of a row. Only `next_row` scrolls the window at its foot.
+type Move = back(rows: Int) | forward(rows: Int) | next_row
+
+// The terminal has been sent the move by the time that this returns.
+fn move_cursor(move: Move) {
+  codes = match move {
+    :back(rows) => "\u{1b}[{rows}F"
+    :forward(rows) => "\u{1b}[{rows}E"
+    :next_row => "\n"
+  }
+
+  Stdout.write(codes)
+  _ = Stdout.flush()
+}
+
 pub fn print_finished(shown: Packet, settings: Settings) {
-  print_frame(shown, :finished, settings, "")
+  print_frame(frame_text(shown, :finished, settings))
+}
+
+fn frame_text(shown: Packet, frame: Frame, settings: Settings) -> Text {
+  var lines = film.draw(shown, frame).lines(palette(settings))
+  if omits_strip(shown, settings) { _ = lines.remove(packet.strip_row) }
+  lines.join("\n")
 }
 
 // A frame is printed in one piece, so that it doesn't flicker.
-fn print_frame(shown: Packet, frame: Frame, settings: Settings, cursor_move: Str) {
-  var lines = film.draw(shown, frame).lines(palette(settings))
-  if omits_strip(shown, settings) { _ = lines.remove(packet.strip_row) }
-  Console.print(cursor_move + lines.join("\n"))
-}
+fn print_frame(text: Str) { Console.print(text) }
