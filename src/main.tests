@@ -322,8 +322,8 @@ fn rows_of(pane: tui.Pane, from: Size, until: Size) -> Text {
   text
 }
 
-// The lines that a person would find in the window and its scrollback, from the first packet on.
-fn scrollback(sent: Str, columns: Int, rows: Int) -> Text {
+// The lines that a person would find in the window and its scrollback.
+fn all_rows(sent: Str, columns: Int, rows: Int) -> Text {
   // A pane with a long scrollback is slow, so rows are copied out as they leave the window.
   var pane = tui.Pane.new(columns, rows, 4), text = ""
   for at, line in sent.split('\n').list() {
@@ -332,7 +332,12 @@ fn scrollback(sent: Str, columns: Int, rows: Int) -> Text {
     text.add(rows_of(pane, top, pane.lines_scrolled))
   }
 
-  text.add(rows_of(pane, pane.lines_scrolled, pane.lines_scrolled + rows))
+  text + rows_of(pane, pane.lines_scrolled, pane.lines_scrolled + rows)
+}
+
+// The same, from the first packet on.
+fn scrollback(sent: Str, columns: Int, rows: Int) -> Text {
+  text = all_rows(sent, columns, rows)
   (_, some(packets)) = text.cut_text("╔") else panic("no packet")
   "╔" + packets.trim_end() + "\n"
 }
@@ -829,5 +834,37 @@ test "however it's suspended, a spring skips no frame and covers nothing but its
     }
 
     expect without_blank_lines(left) == without_blank_lines(expected)
+  })
+}
+
+// Returns as soon as this many frames have been printed.
+fn Window.wait_for_frames(self, count: Int) {
+  while @frames_printed() < count { _ = tasks.sleep(50ms) }
+}
+
+test "a key pressed while a finished packet stands still leaves no trace" with scenarios {
+  with_tool(() => {
+    var window = Window("--springs 1-2 OooO.Oo.O", each(80, 100))
+    window.wait_for_frames(frames_of("--springs 1 OooO.Oo.O").size)
+    window.print(each(" ", "^[[B"))
+    expect window.finish() == album_of("1-2")
+  })
+}
+
+// Types a rhythm at the prompt, and ends it with Ctrl-D twice.
+fn Window.type_without_enter(edit self, marks: Str) {
+  _ = tasks.sleep(1s)
+  @print(marks)
+  @show.type_text(marks)
+  @show.close_input()
+}
+
+test "a rhythm that's ended with Ctrl-D stays on its own line, above one packet" with scenarios {
+  with_tool(() => {
+    var window = Window("--springs 1")
+    window.type_without_enter("O o .")
+    packet = run_command("--packets --springs 1 Oo.").stdout
+    expect window.finish() == packet
+    expect all_rows(window.sent, 80, 24).contains(" o . O\nO o .\n{packet}")
   })
 }
