@@ -851,8 +851,8 @@ test "a key pressed while a finished packet stands still leaves no trace" with s
   })
 }
 
-// Types a rhythm at the prompt, and ends it with Ctrl-D twice.
-fn Window.type_without_enter(edit self, marks: Str) {
+// Types at the prompt, and then ends the input with Ctrl-D.
+fn Window.type_and_close(edit self, marks: Str) {
   _ = tasks.sleep(1s)
   @print(marks)
   @show.type_text(marks)
@@ -862,9 +862,79 @@ fn Window.type_without_enter(edit self, marks: Str) {
 test "a rhythm that's ended with Ctrl-D stays on its own line, above one packet" with scenarios {
   with_tool(() => {
     var window = Window("--springs 1")
-    window.type_without_enter("O o .")
+    window.type_and_close("O o .")
     packet = run_command("--packets --springs 1 Oo.").stdout
     expect window.finish() == packet
     expect all_rows(window.sent, 80, 24).contains(" o . O\nO o .\n{packet}")
+  })
+}
+
+table Keypress | echo: Str {
+  space        | " "
+  letter       | "q"
+  arrow        | "^[[B"
+  tab          | "\t"
+  erased       | "q\u{8} \u{8}"
+  sentence     | "is this thing on, or what?"
+  enter        | "\n"
+}
+
+type Keypresses = List<Keypress> where it.size <= 12
+type Columns = Int where 79 <= it <= 130
+
+test "whatever is typed between springs, each packet that plays in place has its usual border" (
+  first_keys: Keypresses,
+  later_keys: Keypresses,
+  columns: Columns,
+) with scenarios {
+  with_tool(() => {
+    var window = Window("--tempo 600 --springs 1-3 O", columns)
+    var has_spare_lines = false
+    for (springs, keys) in [("1", first_keys), ("1-2", later_keys)] {
+      echo = keys.map(key => key.echo).join("")
+      window.wait_for_frames(frames_of("--springs {springs} O").size)
+      window.print(echo)
+      if keys.has(:enter) or echo.replace("\t", " ".repeat(8)).size >= columns {
+        has_spare_lines = true
+      }
+    }
+
+    left = window.finish()
+    packets = frames_of("--packets --springs 1-3 O")
+    expect left.count("SEEDS FROM") == 3
+    expect packets.all(packet => "\n{left}".contains("\n{packet}"))
+    expect has_spare_lines or left == packets.join("")
+  })
+}
+
+test "the first packet begins on a row of its own, and covers nothing that was there" (
+  keys: Keypresses,
+  columns: Columns,
+) with scenarios {
+  with_tool(() => {
+    var window = Window("--springs 1 OooO.Oo.O", columns)
+    window.sent = keys.map(key => key.echo).join("").replace("\n", "\r\n")
+    earlier = all_rows(window.sent, columns, 24)
+
+    _ = window.finish()
+    expect without_blank_lines(all_rows(window.sent, columns, 24))
+      == without_blank_lines(earlier + album_of("1"))
+  })
+}
+
+test "Ctrl-D at the prompt leaves the same screen as Enter, however the packets are played"
+    with scenarios {
+  with_tool(() => {
+    (options, rows) = each(("", 24), ("", 12), ("--scroll", 24), ("--packets", 24))
+    arguments = "{each("", "TERM=dumb")} {options} --springs 1"
+    marks = each("O", "  ", "boom")
+    screens = [marks, "{marks}\n"].map(typed => {
+      var window = Window(arguments, rows: rows)
+      window.type_and_close(typed)
+      _ = window.finish()
+      all_rows(window.sent, 80, rows)
+    })
+
+    expect screens[0] == screens[1]
   })
 }

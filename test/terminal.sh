@@ -68,3 +68,16 @@ for held in false true; do
   shows spring_1
   has_titles 3
 done
+
+./anvil --packets --springs 1-2 Oo. > springs
+{ echo 'O o .'; cat springs; } > typed
+
+open keys
+press './anvil --tempo 300 --springs 1-2; echo "exit $?"' Enter
+await 'Type the first rhythm'
+press 'O o .' C-d C-d
+await 'NEXT SPRING'
+press Space Down
+await 'exit 0'
+shows typed
+has_titles 2
