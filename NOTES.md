@@ -22,7 +22,9 @@
 13. No two varieties in a line share a name.
 14. The two at the anvil can always be told apart without color.
 15. All the frames of a spring are equally tall, and a spring that plays in place leaves just its
-    finished packet in the scrollback, and any frame at which it was suspended.
+    finished packet in the scrollback, and any frame at which it was suspended. Whatever is typed
+    between springs, that packet has its usual border. Enter, or enough keys to fill a row, may
+    leave spare lines.
 16. `--compact` leaves out at most the row under the top border, and changes no other row, no frame
     and no timing. Without it, every row is printed, however small the window.
 
@@ -64,6 +66,9 @@
 - An argument that has only a rhythm's marks is part of the rhythm, even if it begins with a dash,
   as `-xX` and `-v` do.
 - In a window that's too narrow, a warning stays for four seconds, and then the packets play anyway.
+- Keys that are typed between springs are erased as the next packet begins, if it plays in place.
+  What's on the cursor's row before the first packet stays, and the packet begins below it.
+- A rhythm that's ended with Ctrl-D at a terminal stays on its own line, as if ended with Enter.
 - When a spring that plays in place is continued, its next frame begins a row below the cursor, so
   `fg` is followed by a blank line. No frame is skipped.
 - The window is measured again for every frame. A dumb terminal always scrolls.

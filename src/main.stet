@@ -50,7 +50,11 @@ fn first_rhythm(arguments: [Text]) -> rhythm.Phrase {
   io.print_error(invitation)
   var input = io.stdin()
   loop {
+    start = input.position()
     line = input.read_line() else return rhythm.heirloom()
+    has_line_ending = input.position() - start > line.size
+    if not has_line_ending and Terminal.is_terminal(:input) { end_typed_line() }
+
     typed = line.utf8_lossy()
     if typed.is_blank() { return rhythm.heirloom() }
     phrase = rhythm.parse(typed) catch reason {
@@ -61,6 +65,15 @@ fn first_rhythm(arguments: [Text]) -> rhythm.Phrase {
     }
 
     return phrase
+  }
+}
+
+// Ctrl-D, unlike Enter, leaves the cursor after what was typed.
+fn end_typed_line() {
+  if Terminal.is_terminal(:error) {
+    io.print_error("")
+  } else if Terminal.is_terminal(:output) {
+    Console.print("")
   }
 }
 

@@ -882,6 +882,22 @@ table Keypress | echo: Str {
 type Keypresses = List<Keypress> where it.size <= 12
 type Columns = Int where 79 <= it <= 130
 
+// Cuts each line that has wrapped into the rows that it takes on the screen.
+fn row_by_row(text: Str, columns: Int) -> Text {
+  var rows = ""
+  for line in text.lines() {
+    var row = ""
+    for at, glyph in line.char_list() {
+      if at > 0 and at % columns == 0 { rows.add("{replace(edit row, "").trim_end()}\n") }
+      row.push_char(glyph)
+    }
+
+    rows.add("{row.trim_end()}\n")
+  }
+
+  rows
+}
+
 test "whatever is typed between springs, each packet that plays in place has its usual border" (
   first_keys: Keypresses,
   later_keys: Keypresses,
@@ -899,7 +915,7 @@ test "whatever is typed between springs, each packet that plays in place has its
       }
     }
 
-    left = window.finish()
+    left = row_by_row(window.finish(), columns)
     packets = frames_of("--packets --springs 1-3 O")
     expect left.count("SEEDS FROM") == 3
     expect packets.all(packet => "\n{left}".contains("\n{packet}"))
@@ -917,8 +933,8 @@ test "the first packet begins on a row of its own, and covers nothing that was t
     earlier = all_rows(window.sent, columns, 24)
 
     _ = window.finish()
-    expect without_blank_lines(all_rows(window.sent, columns, 24))
-      == without_blank_lines(earlier + album_of("1"))
+    expect without_blank_lines(row_by_row(all_rows(window.sent, columns, 24), columns))
+      == without_blank_lines(row_by_row(earlier + album_of("1"), columns))
   })
 }
 

@@ -32,11 +32,17 @@ fn omits_strip(shown: Packet, settings: Settings) -> Bool {
   settings.is_compact and shown.has_empty_strip
 }
 
-// The cursor can't go back over lines that have wrapped, or scrolled off the top.
-fn can_overprint(height: Int) -> Bool {
-  :ok(columns, rows) = Terminal.size(:output) else return false
-  terminal.palette(:output) != :plain and packet.width <= columns and height < rows
+data Window { columns: Int, rows: Int }
+
+// Returns none unless the cursor may be moved, in a window whose size is known.
+fn measure_window(settings: Settings) -> Window? {
+  if settings.scrolls or terminal.palette(:output) == :plain { return none }
+  :ok(columns, rows) = Terminal.size(:output) else return none
+  Window { columns, rows }
 }
+
+// The cursor can't go back over lines that have wrapped, or scrolled off the top.
+fn Window.holds(self, height: Int) -> Bool { packet.width <= @columns and height < @rows }
 
 spec fn is_on_terminal() -> Bool {
   every Terminal.is_terminal(stream) returned answer { stream != :output or answer }
@@ -46,17 +52,26 @@ spec fn rows_printed(shown: Packet, settings: Settings) -> Int {
   if settings.is_compact and shown.has_empty_strip { shown.height() - 1 } else { shown.height() }
 }
 
+// The window holds the whole packet, unwrapped, with a line left for the cursor.
+spec fn may_move_cursor(shown: Packet, settings: Settings) -> Bool {
+  not settings.scrolls
+    and last Terminal.size(stream) returned :ok(columns, rows)
+    and stream == :output
+    and columns >= packet.width
+    and rows >= rows_printed(shown, settings) + 1
+}
+
 // The last frame of each spring stays where it is, so that the scrollback becomes an album.
 pub fn play_all(album: [Packet], settings: Settings) {
   sockets.receive_signals([:cont], continues => {
-    for shown in album { play(shown, settings, continues) }
+    for at, shown in album { play(shown, settings, continues, is_first: at == 0) }
   })
 }
 
-fn play(shown: Packet, settings: Settings, continues: SignalQueue) {
+fn play(shown: Packet, settings: Settings, continues: SignalQueue, is_first: Bool) {
   // Every frame is printed, in order.
   claim print_frame.calls.size == film.frames(shown).size
-  claim before print_frame(text) {
+  claim before print_frame(text, _) {
     last frame_text(drawn, frame, _) returned made
       and made == text
       and drawn == shown
@@ -64,7 +79,7 @@ fn play(shown: Packet, settings: Settings, continues: SignalQueue) {
   }
 
   // On a terminal, each frame is held once before the next is printed.
-  claim before print_frame(_) {
+  claim before print_frame(_, _) {
     if is_on_terminal() { Timer.sleep.calls.size == print_frame.calls.size }
   }
 
@@ -76,16 +91,15 @@ fn play(shown: Packet, settings: Settings, continues: SignalQueue) {
       and if frame is :playing(_, _) { time == 30s / settings.tempo }
   }
 
-  // The cursor only moves if the window holds the whole packet, unwrapped, with a line left for the
-  // cursor. It only goes back over this spring's last frame.
+  // The cursor only moves where it may, and only goes back over this spring's last frame.
+  claim before print_frame(_, clears_row) {
+    if clears_row { may_move_cursor(shown, settings) }
+  }
+
   claim before move_cursor(move) {
-    not settings.scrolls
-      and last Terminal.size(stream) returned :ok(columns, rows)
-      and stream == :output
-      and columns >= packet.width
-      and rows >= rows_printed(shown, settings) + 1
-      and if move is :back(count) {
-        count == rows_printed(shown, settings) and print_frame.calls.size > 0
+    may_move_cursor(shown, settings)
+      and if move is :back(rows) {
+        rows == rows_printed(shown, settings) and print_frame.calls.size > 0
       }
   }
 
@@ -94,11 +108,14 @@ fn play(shown: Packet, settings: Settings, continues: SignalQueue) {
   for frame in film.frames(shown) {
     // Drawing can be slow, so it's done before the cursor is placed.
     text = frame_text(shown, frame, settings)
-    if is_watched and not settings.scrolls and can_overprint(height) {
+    if is_watched and measure_window(settings) is some(window) and window.holds(height) {
+      if is_first and frame == :opening { move_cursor(:past_text(window.columns)) }
       place_cursor(frame, height, continues)
+      print_frame(text, clears_row: true)
+    } else {
+      print_frame(text, clears_row: false)
     }
 
-    print_frame(text)
     if is_watched { _ = Timer.sleep(hold(frame, settings.tempo)) }
   }
 }
@@ -134,8 +151,11 @@ fn place_cursor(frame: Frame, height: Int, continues: SignalQueue) {
 // Whether the program has been continued since this was last asked.
 fn was_continued(continues: SignalQueue) -> Bool { continues.next(wait: 0s) is not none }
 
-// Each ends at the start of a row. Only `next_row` scrolls the window at its foot.
-type Move = back(rows: Int) | forward(rows: Int) | next_row
+type Move =
+  | back(rows: Int)
+  | forward(rows: Int)       // stops at the foot of the window
+  | next_row                 // scrolls the window at its foot
+  | past_text(columns: Int)  // to the next row, unless the cursor is at the start of one
 
 // The terminal has been sent the move by the time that this returns.
 fn move_cursor(move: Move) {
@@ -143,6 +163,8 @@ fn move_cursor(move: Move) {
     :back(rows) => "\u{1b}[{rows}F"
     :forward(rows) => "\u{1b}[{rows}E"
     :next_row => "\n"
+    // A row's worth of spaces wraps unless it began at the start.
+    :past_text(columns) => " ".repeat(columns) + "\r"
   }
 
   Stdout.write(codes)
@@ -150,7 +172,7 @@ fn move_cursor(move: Move) {
 }
 
 pub fn print_finished(shown: Packet, settings: Settings) {
-  print_frame(frame_text(shown, :finished, settings))
+  print_frame(frame_text(shown, :finished, settings), clears_row: false)
 }
 
 fn frame_text(shown: Packet, frame: Frame, settings: Settings) -> Text {
@@ -159,5 +181,8 @@ fn frame_text(shown: Packet, frame: Frame, settings: Settings) -> Text {
   lines.join("\n")
 }
 
-// A frame is printed in one piece, so that it doesn't flicker.
-fn print_frame(text: Str) { Console.print(text) }
+// A frame is printed in one piece, so that it doesn't flicker. Keys are echoed on the cursor's row,
+// and would push the top border along it, or show beside it.
+fn print_frame(text: Str, clears_row: Bool) {
+  Console.print(if clears_row { "\r\u{1b}[K{text}" } else { text })
+}
