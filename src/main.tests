@@ -954,3 +954,63 @@ test "Ctrl-D at the prompt leaves the same screen as Enter, however the packets 
     expect screens[0] == screens[1]
   })
 }
+
+fn too_short(rows: Int) -> Text {
+  "anvil: these packets need {rows} rows to play in place, so make this window taller\n"
+}
+
+// Fails unless just this is said, and the first frame comes four seconds later. If nothing is to be
+// said, it has to come at once.
+fn expect_warned(window: Window, warnings: Str) {
+  _ = tasks.sleep(100ms)
+  if warnings != "" {
+    _ = tasks.sleep(3.8s)
+    expect window.show.terminal_output().replace("\r\n", "\n") == warnings
+    _ = tasks.sleep(200ms)
+  }
+
+  expect window.frames_printed() > 0
+  expect window.show.terminal_output().count("anvil: ") == warnings.count("anvil: ")
+}
+
+test "a window that's too short is pointed out once, and then every frame scrolls" with scenarios {
+  with_tool(() => {
+    var window = Window("{each("", "--compact")} X..X..X...X.X...")
+    expect_warned(window, too_short(25))
+    expect window.show.wait_for_exit(1h) == 0
+    sent = window.show.terminal_output()
+    expect window.frames_printed() == 1042 and sent.count("anvil: ") == 1
+    expect not sent.contains("\u{1b}[24F")
+  })
+}
+
+test "the warning gives the span's tallest packet, and only comes where that could play in place"
+    with scenarios {
+  with_tool(() => {
+    too_narrow = "anvil: a packet is 79 columns wide, so widen this window\n"
+    (arguments, columns, rows, warnings) = each(
+      ("X..X..X...X.X...", 80, 25, ""),
+      ("--springs 1-301 OooO.Oo.O", 80, 24, too_short(37)),
+      ("--springs 1-113 OooO.Oo.O", 80, 24, ""),
+      ("--compact OooO.Oo.O", 80, 22, too_short(23)),
+      ("--compact OooO.Oo.O", 80, 23, ""),
+      ("--compact --scroll OooO.Oo.O", 80, 22, ""),
+      ("--compact --packets OooO.Oo.O", 80, 22, ""),
+      ("NO_COLOR=1 O", 80, 22, too_short(24)),
+      ("TERM=dumb O", 80, 22, ""),
+      ("TERM=dumb --color O", 80, 22, ""),
+      ("O", 78, 23, too_narrow + too_short(24)),
+      ("--scroll O", 78, 23, too_narrow),
+    )
+    window = Window(arguments, columns, rows)
+    expect_warned(window, warnings)
+    window.show.signal(:kill)
+  })
+}
+
+test "a pipe gets no such warning and no wait, even from a short window" with scenarios {
+  with_tool(() => {
+    show = start_command("--color X..X..X...X.X...", has_piped_output: true, has_terminal: true)
+    expect show.wait_for_exit(1s) == 0 and show.terminal_output() == ""
+  })
+}
