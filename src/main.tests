@@ -1014,3 +1014,30 @@ test "a pipe gets no such warning and no wait, even from a short window" with sc
     expect show.wait_for_exit(1s) == 0 and show.terminal_output() == ""
   })
 }
+
+type ShortPhrase = Phrase where it.size <= 16
+type Spare = Int where -3 <= it <= 2
+
+test "no spring scrolls for want of rows without a warning, and the rows that it asks for will do" (
+  first: ShortPhrase,
+  from: life.Date,
+  spare_rows: Spare,
+  is_compact: Bool,
+) with scenarios {
+  with_tool(() => {
+    springs = "{from.year()}-{min(from.year() + 2, 301)}"
+    options = if is_compact { "--compact" } else { "" }
+    arguments = "{options} --springs {springs} '{rhythm.written(first)}'"
+    heights = frames_of("--packets {arguments}").map(packet => packet.lines().size)
+    needed = 1 + (heights.max() else panic("no packet"))
+
+    window = Window(arguments, rows: needed + spare_rows)
+    expect_warned(window, if spare_rows < 0 { too_short(needed) } else { "" })
+    expect window.show.wait_for_exit(1h) == 0
+
+    // The springs that fit still play in place.
+    sent = window.show.terminal_output()
+    expect heights.all(height => sent.contains("\u{1b}[{height}F") == (height < window.rows))
+    expect sent.count("anvil: ") == if spare_rows < 0 { 1 } else { 0 }
+  })
+}
