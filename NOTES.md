@@ -66,6 +66,10 @@
 - An argument that has only a rhythm's marks is part of the rhythm, even if it begins with a dash,
   as `-xX` and `-v` do.
 - In a window that's too narrow, a warning stays for four seconds, and then the packets play anyway.
+- So does one for a window that's too short for any spring of the span to play in place. It asks for
+  the tallest printed packet's rows, and one for the cursor. It follows the other warning, and they
+  share one wait. It never comes with `--packets` or `--scroll`, when standard output isn't a
+  terminal, on a dumb terminal, or when the size is unknown.
 - Keys that are typed between springs are erased as the next packet begins, if it plays in place.
   What's on the cursor's row before the first packet stays, and the packet begins below it.
 - A rhythm that's ended with Ctrl-D at a terminal stays on its own line, as if ended with Enter.

@@ -77,6 +77,24 @@ fn end_typed_line() {
   }
 }
 
+fn warn_of_small_window(rows_wanted: Int?) {
+  is_narrow = Terminal.size(:output) is :ok(columns, _)
+    and Terminal.is_terminal(:output)
+    and columns < packet.width
+  if is_narrow {
+    io.print_error("anvil: a packet is {packet.width} columns wide, so widen this window")
+  }
+
+  if rows_wanted is some(rows) {
+    io.print_error(
+      "anvil: these packets need {rows} rows to play in place, so make this window taller"
+    )
+  }
+
+  // The packets will push the warnings off the top.
+  if is_narrow or rows_wanted is not none { _ = Timer.sleep(4s) }
+}
+
 fn main() -> u8 {
   options = read_options() catch e {
     // Whatever is wrong with a span, even that it's missing, the message gives the limits.
@@ -108,14 +126,8 @@ fn main() -> u8 {
     forces_color: options.color,
   }
 
-  if Terminal.size(:output) is :ok(columns, _)
-      and Terminal.is_terminal(:output)
-      and columns < packet.width {
-    io.print_error("anvil: a packet is {packet.width} columns wide, so widen this window")
-    _ = Timer.sleep(4s)  // The first packet will wrap, and push this off the top.
-  }
-
   album = packet.packets(options.springs.springs(first))
+  warn_of_small_window(if options.packets { none } else { projector.rows_wanted(album, settings) })
   if options.packets {
     for shown in album { projector.print_finished(shown, settings) }
   } else {

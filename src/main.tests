@@ -292,12 +292,22 @@ test "a pipe isn't kept waiting" with scenarios {
   with_tool(() => { expect start_command("--tempo 1 O").wait_for_exit(1s) == 0 })
 }
 
+// Whether there's any control code here but a color or the end of a line.
+fn moves_cursor(sent: Str) -> Bool {
+  codes = sent.split('\u{1b}').list()[1..]
+  sent.count("\r") > sent.count("\r\n")
+    or codes.any(code => not code.cut('m').0.trim_chars(color_code).is_empty())
+}
+
+const color_code = ascii_set("[0123456789;")
+
 test "frames scroll when that's asked for, or the packet doesn't fit the window" with scenarios {
   with_tool(() => {
-    show = start_command(each("--scroll Oo", "OoOoOoOoOoOo"), has_terminal: true)
-    _ = tasks.sleep(5s)
+    (arguments, warning_time) = each(("--scroll Oo", 0s), ("OoOoOoOoOoOo", 4s))
+    show = start_command(arguments, has_terminal: true)
+    _ = tasks.sleep(warning_time + 5s)
     printed = show.terminal_output()
-    expect printed.count("SEEDS FROM") > 5 and not printed.contains("F\u{1b}")
+    expect printed.count("SEEDS FROM") > 5 and not moves_cursor(printed)
     show.signal(:kill)
   })
 }
@@ -837,6 +847,16 @@ test "however it's suspended, a spring skips no frame and covers nothing but its
   })
 }
 
+test "--scroll never moves the cursor, even after being suspended" with scenarios {
+  with_tool(() => {
+    var window = Window("--scroll --springs 1-2 O")
+    _ = tasks.sleep(4s)
+    window.suspend_while_printing("")
+    expect window.finish() == run_command("--springs 1-2 O").stdout
+    expect not moves_cursor(window.sent)
+  })
+}
+
 // Returns as soon as this many frames have been printed.
 fn Window.wait_for_frames(self, count: Int) {
   while @frames_printed() < count { _ = tasks.sleep(50ms) }
@@ -980,7 +1000,7 @@ test "a window that's too short is pointed out once, and then every frame scroll
     expect window.show.wait_for_exit(1h) == 0
     sent = window.show.terminal_output()
     expect window.frames_printed() == 1042 and sent.count("anvil: ") == 1
-    expect not sent.contains("\u{1b}[24F")
+    expect not moves_cursor(sent)
   })
 }
 

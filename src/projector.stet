@@ -32,6 +32,10 @@ fn omits_strip(shown: Packet, settings: Settings) -> Bool {
   settings.is_compact and shown.has_empty_strip
 }
 
+fn printed_height(shown: Packet, settings: Settings) -> Int {
+  shown.height() - if omits_strip(shown, settings) { 1 } else { 0 }
+}
+
 data Window { columns: Int, rows: Int }
 
 // Returns none unless the cursor may be moved, in a window whose size is known.
@@ -59,6 +63,25 @@ spec fn may_move_cursor(shown: Packet, settings: Settings) -> Bool {
     and stream == :output
     and columns >= packet.width
     and rows >= rows_printed(shown, settings) + 1
+}
+
+// Returns how tall the window would have to be, if it's too short for a spring to play in place.
+pub fn rows_wanted(album: [Packet], settings: Settings) -> Int? {
+  // That many rows are enough for every packet and the cursor, and no fewer would be.
+  claim if result is some(wanted) {
+    (every shown in album { rows_printed(shown, settings) + 1 <= wanted })
+      and (any shown in album { rows_printed(shown, settings) + 1 == wanted })
+  }
+
+  // They're asked for just when the window was measured, and some packet didn't fit.
+  claim (result is not none)
+    == (last Terminal.size(:output) returned :ok(_, rows)
+      and any shown in album { rows <= rows_printed(shown, settings) })
+  claim if settings.scrolls { result is none }
+
+  window = try measure_window(settings)
+  tallest = try album.map(shown => printed_height(shown, settings)).max()
+  if tallest < window.rows { none } else { tallest + 1 }
 }
 
 // The last frame of each spring stays where it is, so that the scrollback becomes an album.
@@ -104,7 +127,7 @@ fn play(shown: Packet, settings: Settings, continues: SignalQueue, is_first: Boo
   }
 
   is_watched = Terminal.is_terminal(:output)
-  height = shown.height() - if omits_strip(shown, settings) { 1 } else { 0 }
+  height = printed_height(shown, settings)
   for frame in film.frames(shown) {
     // Drawing can be slow, so it's done before the cursor is placed.
     text = frame_text(shown, frame, settings)
