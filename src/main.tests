@@ -1061,3 +1061,35 @@ test "no spring scrolls for want of rows without a warning, and the rows that it
     expect sent.count("anvil: ") == if spare_rows < 0 { 1 } else { 0 }
   })
 }
+
+// A frame's caption, and the half beats that it stays on a terminal at the usual tempo.
+data Held { caption: Text, half_beats: Int }
+
+fn time_frames(arguments: Str) -> List<Held> {
+  sim.set_max_delay(0ms)
+  var held = frames_of(arguments).map(frame => {
+    sheet = viewer.sheets(frame)[0]
+    Held { caption: "{sheet.text(sheet.rows.size - 2, 2, 77).trim()}", half_beats: 0 }
+  })
+
+  window = Window(arguments, rows: 200)
+  _ = tasks.sleep(100ms)
+  while window.show.exit_code() is none {
+    held[window.frames_printed() - 1].half_beats += 1
+    _ = tasks.sleep(200ms)
+  }
+
+  held
+}
+
+test "the caption for her first missed beat stays for six beats, though it's the call's last"
+    with scenarios {
+  with_tool(() => {
+    held = time_frames("--springs 17 .O..oo")
+    expect held.size == 49
+
+    told =
+      held.filter(frame => frame.caption == "Her hammer hangs in the air. His is already there.")
+    expect told.map(frame => frame.half_beats) == [1, 11]
+  })
+}
