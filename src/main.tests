@@ -3,8 +3,10 @@ import sim
 import tasks
 import extra/tui
 import server/scenarios { CommandResult, HostProcess, becomes_true, run_command, start_command }
+import ./film
 import ./rhythm { Phrase, Stroke }
 import ./score
+import ./story
 import ./viewer { Sheet }
 import ./life
 
@@ -1091,5 +1093,55 @@ test "the caption for her first missed beat stays for six beats, though it's the
     told =
       held.filter(frame => frame.caption == "Her hammer hangs in the air. His is already there.")
     expect told.map(frame => frame.half_beats) == [1, 11]
+  })
+}
+
+// The half beats of each frame, if the pause between the call and the answer has this many.
+fn timetable(spring: life.Spring, pause: Int) -> List<Int> {
+  film.frames(packet.packets([spring])[0]).map(frame => match frame {
+    :opening => 16
+    :playing(_, _) => 1
+    :breathing => pause
+    :pondering => 12
+    :wilting => 10
+    :blooming(_) => 2
+    :finished => 30
+  })
+}
+
+fn expect_time_to_read(first: Phrase, date: life.Date) {
+  spring = life.line(first).first_where(spring => spring.date == date) else panic("no such spring")
+  held = time_frames("--springs {date.year()} '{rhythm.written(first)}'")
+  pause = held[1 + 2 * spring.call.size].half_beats
+  expect held.map(frame => frame.half_beats) == timetable(spring, pause)
+
+  // The pause is one beat, unless the caption for a missed blow needs more to last six.
+  told = held.filter(frame => frame.caption == story.filling(date)).sum(frame => frame.half_beats)
+  if score.of(spring)[..spring.call.size].any(beat => beat.player == :apprentice) {
+    expect (pause == 2 and told >= 12) or (pause > 2 and told == 12)
+  } else {
+    expect pause == 2 and told == 0
+  }
+}
+
+test "a missed blow's caption stays for six beats in any spring, and only the pause is lengthened" (
+  first: ShortPhrase,
+  date: life.Date,
+) with scenarios {
+  with_tool(() => expect_time_to_read(first, date))
+}
+
+test "so it does in the shortest rhythms, in every year when blows are missed" with scenarios {
+  with_tool(() => {
+    chapter: life.Chapter = each(:first_miss, :spectacles, :gift, :sitting_down, :last_together)
+    expect_time_to_read(rhythm.parse(each("O", "..o", "o..")), life.Date { life: 1, chapter })
+  })
+}
+
+test "the smith's own first twelve springs keep their pause of one beat" with scenarios {
+  with_tool(() => {
+    spring = life.line(rhythm.heirloom())[each(0..12)]
+    held = time_frames("--springs {spring.date.year()} OooO.Oo.O")
+    expect held.map(frame => frame.half_beats) == timetable(spring, 2)
   })
 }
