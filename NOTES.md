@@ -6,8 +6,8 @@
 2. However many lives go by, each packet visibly descends from the last. All of last spring's plant
    is still there, and a mistake that the master liked has been added to it.
 3. The hammers never land together.
-4. The rhythm reads in silence, and without color: the beats are evenly spaced, and a heavy blow, a
-   light one and a rest each look different.
+4. The rhythm reads in silence, and without color: the beats of a call, an answer or a playing back
+   are evenly spaced, and a heavy blow, a light one and a rest each look different.
 5. No beat is lost when the master misses it. The apprentice fills it with the same stroke.
 6. Each newcomer is taught the first rhythm, with every mistake that was ever kept.
 7. Nothing ever hides any part of a hammer. In every frame both are seen whole, with the arms that
@@ -55,6 +55,8 @@
 - The master misses blows in years 17 to 30 of each life, and this apprentice's mistakes go last.
   The first rhythm and earlier apprentices' mistakes count as the master's own, whatever their
   marks. The last blow left is this apprentice's first mistake.
+- The caption for a missed blow stays for at least six beats. The pause between call and answer is
+  one beat, or else just enough for that, so it may end on a half beat.
 - A rhythm needs one blow, and may be any length. Spaces and `|` in it are ignored. A tall plant or
   a long score makes a taller packet, and one that doesn't fit the window scrolls.
 - `--compact` goes spring by spring. If the flower will reach the row under the top border, every

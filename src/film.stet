@@ -216,6 +216,13 @@ fn draw_plant(edit canvas: Canvas, packet: Packet, frame: Frame, played: [Beat])
 
 const glow: List<Ink> = [:white_hot, :yellow_hot, :orange_hot]
 
+// How many of the call's frames tell of a missed blow. That caption comes as the first fill lands,
+// and stays until the answer begins.
+pub fn frames_telling_of_miss(packet: Packet) -> Int? {
+  first_fill = try packet.drill.beats.find_where(beat => gesture.is_fill(beat))
+  2 * (packet.spring.call.size - first_fill) - 1
+}
+
 fn has_fumbled(packet: Packet, played: [Beat]) -> Bool {
   packet.spring.fumble is some(slip)
     and played.any(beat => beat.pass == :answer and beat.at == slip.at)

@@ -274,9 +274,18 @@ test "all through a life, blows, rests, fumbles and fills each land one beat aft
         expect landings[starts[at]..starts[at] + 3] == [landed, landed, []]
         if at == 0 { continue }
 
-        // A pause between passes is whole beats, so that the pulse carries over it.
+        // A pause between passes is whole beats, so that the pulse carries over it. But the answer
+        // isn't lifted until six beats after a missed blow, and it lands half a beat later.
         quarters = starts[at] - starts[at - 1]
-        expect if beat.pass == beats[at - 1].pass { quarters == 4 } else { quarters is 8 | 28 }
+        missed =
+          beats.find_where(earlier => earlier.pass == :call and earlier.player == :apprentice)
+        if beat.pass == beats[at - 1].pass {
+          expect quarters == 4
+        } else if beat.pass == :answer and missed is some(first) {
+          expect starts[at] == max(starts[at - 1] + 8, starts[first] + 26)
+        } else {
+          expect quarters is 8 | 28
+        }
       }
     }
   })
