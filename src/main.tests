@@ -1154,3 +1154,28 @@ test "the smith's own first twelve springs keep their pause of one beat" with sc
     expect held.map(frame => frame.half_beats) == timetable(spring, 2)
   })
 }
+
+// The colors of the variety's name on each finished packet.
+fn name_colors(arguments: Str) -> List<tui.Color> {
+  show = start_command("{arguments} --packets", has_terminal: true)
+  expect show.wait_for_exit(1s) == 0
+  lines = show.terminal_output().lines()
+  var colors = List<tui.Color>()
+  for at, line in lines {
+    if line.contains("SEEDS FROM THE ANVIL") { colors.push(viewer.colors_of(lines[at + 2])[4]) }
+  }
+
+  colors
+}
+
+test "with 16 colors, no variety of the smith's own line is named in its parent's color"
+    with scenarios {
+  with_tool(() => {
+    named = name_colors("TERM=xterm --springs 1-301 OooO.Oo.O")
+    sheets = viewer.sheets(album_of("1-301"))
+    expect named.size == 111
+    for at in 1..111 {
+      expect (named[at] == named[at - 1]) == (sheets[at].label(2) == sheets[at - 1].label(2))
+    }
+  })
+}

@@ -1,5 +1,6 @@
-// Reads printed frames as a person would, with no sound and no color. It knows where things are on
-// the page, and calls none of the code that draws them.
+// Reads printed frames as a person would, with no sound. It knows where things are on the page, and
+// calls none of the code that draws them. A Sheet has no color.
+import extra/tui
 import ./rhythm { Stroke }
 import ./score { Player }
 
@@ -118,3 +119,10 @@ fn Sheet.calyx(self) -> Int {
 // The label is on the left, and the advice on the right.
 pub fn Sheet.label(self, row: Int) -> Text { @text(row, 4, 23).trim_end() }
 pub fn Sheet.advice(self, row: Int) -> Text { @text(row, 56, 75).trim_end() }
+
+// The color that a terminal gives each cell of a printed line.
+pub fn colors_of(line: Str) -> List<tui.Color> {
+  var pane = tui.Pane.new(80, 2, 0)
+  _ = pane.push(line)
+  pane.frame(0).runs()[0].flat_map(run => List.filled(run.text.char_count(), run.style.color))
+}
