@@ -1,3 +1,5 @@
+import colors { ColorSupport }
+import extra/tui
 import ./canvas { Point, Side }
 import ./catalog
 import ./gesture { Pose }
@@ -442,6 +444,33 @@ test "a fumble that she doesn't like sprouts, and then drops off" (first: ShortP
 test "a finished packet announces the next variety" (first: ShortPhrase) {
   next = packet_for(first, :showing_off).variety.name
   expect draw(packet_for(first, :arrival), :finished).lines(:plain).any(line => line.contains(next))
+}
+
+data Coloring { flower: tui.Color, name: tui.Color }
+
+// The colors that a terminal shows on a finished packet.
+fn coloring(shown: Packet, palette: ColorSupport) -> Coloring {
+  canvas = draw(shown, :finished)
+  lines = canvas.lines(palette)
+  calyx = viewer.sheet(canvas.lines(:plain)).calyx()
+  Coloring {
+    flower: viewer.colors_of(lines[calyx])[viewer.stem_column],
+    name: viewer.colors_of(lines[2])[4],
+  }
+}
+
+// Two lives have enough mistakes to go through every hue.
+test "each kept mistake changes the color of the flower and then of the name, on any terminal" (
+  first: ShortPhrase,
+) {
+  album = packet.packets(life.line(first)[..=22])
+  for palette in [ColorSupport.ansi16, ColorSupport.ansi256, ColorSupport.true_color] {
+    seen = album.map(shown => coloring(shown, palette))
+    for at, shown in album {
+      expect (seen[at].flower != seen[at].name) == (shown.spring.kept_mistake() is not none)
+      if at > 0 { expect seen[at].name == seen[at - 1].flower }
+    }
+  }
 }
 
 test "every line of the story fits between the borders" {

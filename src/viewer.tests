@@ -111,7 +111,7 @@ pub fn Sheet.flower(self) -> List<Text> {
   List.filled_by(3, row => @text(@calyx() - 3 + row, stem_column - 5, stem_column + 6))
 }
 
-fn Sheet.calyx(self) -> Int {
+pub fn Sheet.calyx(self) -> Int {
   @rows.find_where(row => row[stem_column - 1..=stem_column + 1] == ['╰', '╂', '╯'])
     else panic("no flower")
 }
