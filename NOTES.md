@@ -45,8 +45,9 @@
   below them counts any others, as `and 1 older`.
 - A packet is named for the phrase that is called on it. It ends by showing the plant of the phrase
   that is saved, so a kept mistake flowers one spring before its variety gets a packet.
-- A flower's family comes from the phrase's plain strokes. Each mistake shifts its color, and it
-  gets fuller at one, three and five mistakes.
+- A flower's family comes from the phrase's plain strokes. Each mistake shifts its color, and that
+  of the variety's name, with 16 colors too, where a pink flower is magenta. It gets fuller at one,
+  three and five mistakes.
 - A joint holds six shoots. More climb on a thin runner, which isn't stem.
 - A hammer is in front of the plant, and hides only the spots that it fills. The plant is in front
   of the sparks, and a low, wide shoot can cover the tip of a smith's hair.

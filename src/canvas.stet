@@ -14,6 +14,7 @@ pub table Ink | number: u8 | is_bold: Bool {
   blued       | 74         | false
   gold        | 220        | true
   rose        | 211        | true
+  peony       | 211        | true
   violet      | 141        | true
   sky         | 117        | true
   coral       | 209        | true
@@ -30,8 +31,13 @@ pub table Ink | number: u8 | is_bold: Bool {
 // The packet brings its own dark ground, so that the iron glows on a light terminal too.
 const soot: u8 = 233
 
-fn Ink.style(self) -> tui.Style {
-  tui.Style { color: :numbered(@number), background: :numbered(soot), bold: @is_bold }
+const bright_magenta: u8 = 13
+
+// With 16 colors, an ink is shown as the nearest of them. For rose that's red, as it is for coral,
+// so a flower has peony instead, which is the same pink but falls back on magenta.
+fn Ink.style(self, palette: colors.ColorSupport) -> tui.Style {
+  number = if self == :peony and palette == :ansi16 { bright_magenta } else { @number }
+  tui.Style { color: :numbered(number), background: :numbered(soot), bold: @is_bold }
 }
 
 pub data Point { x: Int, y: Int }
@@ -108,16 +114,18 @@ fn mirrored(glyph: Char) -> Char {
 }
 
 pub fn Canvas.lines(self, palette: colors.ColorSupport) -> List<Text> {
-  @rows.map(row => tui.format_runs(runs(row), palette))
+  @rows.map(row => tui.format_runs(runs(row, palette), palette))
 }
 
-// A space looks the same in every ink, so it joins the run before it.
-fn runs(row: [Cell]) -> List<tui.Run> {
+// A space looks the same in every ink, so it joins the run before it. So does an ink that looks the
+// same as that run's.
+fn runs(row: [Cell], palette: colors.ColorSupport) -> List<tui.Run> {
   var found = List<tui.Run>(), ink: Ink? = none
   for cell in row {
     if ink is none or (cell.glyph != ' ' and ink != cell.ink) {
       ink = cell.ink
-      found.push(tui.Run { text: "", style: cell.ink.style() })
+      style = cell.ink.style(palette)
+      if found.last()?.style != style { found.push(tui.Run { text: "", style }) }
     }
 
     found[found.size - 1].text.push_char(cell.glyph)
