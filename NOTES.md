@@ -17,7 +17,8 @@
 10. Every beat of the score is shown, rests included, and leaves its seed in its player's furrow.
 11. A frame is printed over the last only if the window is at least as wide as the packet, and
     taller than the rows that are printed. Earlier packets are never printed over. Being suspended
-    and continued never makes a spring cover anything but its own last frame.
+    and continued never makes a spring cover anything but its own last frame, though one that's left
+    running in the background can. `--scroll` never moves the cursor.
 12. A spring is the same, frame for frame, whichever span it's played in.
 13. No two varieties in a line share a name.
 14. The two at the anvil can always be told apart without color.
@@ -69,10 +70,10 @@
 - An argument that has only a rhythm's marks is part of the rhythm, even if it begins with a dash,
   as `-xX` and `-v` do.
 - In a window that's too narrow, a warning stays for four seconds, and then the packets play anyway.
-- So does one for a window that's too short for any spring of the span to play in place. It asks for
-  the tallest printed packet's rows, and one for the cursor. It follows the other warning, and they
-  share one wait. It never comes with `--packets` or `--scroll`, when standard output isn't a
-  terminal, on a dumb terminal, or when the size is unknown.
+- If any spring of the span is too tall to play in place, a warning asks for the tallest printed
+  packet's rows, and one for the cursor. It follows any warning of a narrow window, and they share
+  one wait of four seconds. It never comes with `--packets` or `--scroll`, when standard output
+  isn't a terminal, on a dumb terminal, or when the size is unknown.
 - Keys that are typed between springs are erased as the next packet begins, if it plays in place.
   What's on the cursor's row before the first packet stays, and the packet begins below it.
 - A rhythm that's ended with Ctrl-D at a terminal stays on its own line, as if ended with Enter.
