@@ -78,7 +78,8 @@
   What's on the cursor's row before the first packet stays, and the packet begins below it.
 - A rhythm that's ended with Ctrl-D at a terminal stays on its own line, as if ended with Enter.
 - When a spring that plays in place is continued, its next frame begins a row below the cursor, so
-  `fg` is followed by a blank line. No frame is skipped.
+  `fg` is followed by a blank line. No frame is skipped. If it was stopped in the instant of
+  printing a frame, the shell's lines may lie on top of the interrupted one.
 - The window is measured again for every frame. A dumb terminal always scrolls.
 - Only the first line of piped input is the rhythm, and a blank one means the smith's own.
 - A mistyped rhythm is asked for again at a terminal. From a pipe or the command line, it ends the

@@ -826,6 +826,8 @@ test "however it's suspended, a spring skips no frame and covers nothing but its
   is_tall: Bool,
 ) with scenarios {
   with_tool(() => {
+    // Printing then takes no time, so each stop falls between frames. The next test has the others.
+    sim.set_max_delay(0ms)
     arguments = "--tempo 600 --springs 1-2 {if is_compact { "--compact" } else { "" }} O."
     frames = frames_of(arguments)
     var window = Window(arguments, rows: if is_tall { 60 } else { 24 })
@@ -855,6 +857,30 @@ test "however it's suspended, a spring skips no frame and covers nothing but its
     }
 
     expect without_blank_lines(left) == without_blank_lines(expected)
+  })
+}
+
+// The simulator takes 2 ms over each look at the signals, so these stops fall before, between and
+// after the steps of printing one frame. If the cursor is up, others print on the last frame.
+test "a stop at any instant of printing a frame covers nothing that others print" with scenarios {
+  with_tool(() => {
+    arguments = "--tempo 600 --springs 1 O"
+    lines = List.filled_by(each(1, 30), line => "<line {line}>")
+    var was_cursor_up = false
+    for offset in 0..20 {
+      var window = Window(arguments)
+      _ = tasks.sleep(798ms + 500us * offset)  // The opening is held for 800 ms.
+      window.suspend_while_printing("^Z\n{lines.join("\n")}\n")
+      if window.sent.contains("F^Z") { was_cursor_up = true }
+
+      _ = window.finish()
+      expect window.frames_printed() == frames_of(arguments).size
+      rows = all_rows(window.sent, 80, 24)
+      expect lines.all(line => rows.contains("\n{line}"))
+      expect rows.trim_end().ends_with("\n{run_command("--packets {arguments}").stdout.trim_end()}")
+    }
+
+    expect was_cursor_up
   })
 }
 
@@ -961,7 +987,9 @@ test "the first packet begins on a row of its own, and covers nothing that was t
   with_tool(() => {
     var window = Window("--springs 1 OooO.Oo.O", columns)
     window.sent = keys.map(key => key.echo).join("").replace("\n", "\r\n")
-    earlier = all_rows(window.sent, columns, 24)
+
+    // A key that's erased in the last column still shows, to the right of the cursor. That may go.
+    earlier = all_rows(window.sent + "\u{1b}[K", columns, 24)
 
     _ = window.finish()
     expect without_blank_lines(row_by_row(all_rows(window.sent, columns, 24), columns))
