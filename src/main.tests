@@ -45,6 +45,32 @@ test "help is still given, and a mistyped option is still called one" with scena
   })
 }
 
+const usage = """
+  usage: anvil [options] [RHYTHM...]
+  An old smith and her apprentice trade hammer rhythms that grow into iron flowers.
+    RHYTHM          the first rhythm: O is heavy, o is light and . is a rest
+    --springs SPAN  the springs to play, from 1 to 301, as in 24 or 5-61 (1-31 by default)
+    --tempo N       beats a minute (150 by default)
+    --packets       print only each spring's finished packet
+    --scroll        print each frame below the last, and never move the cursor
+    --compact       leave out the row under the title, unless a flower needs it
+    --color         use color even in a pipe
+    -h, --help
+  """
+
+test "the help lists every option" with scenarios {
+  with_tool(() => {
+    expect run_command("--help") == CommandResult { stdout: "{usage}\n" }
+  })
+}
+
+test "a tempo of 0 is refused" with scenarios {
+  with_tool(() => {
+    refusal = "anvil: --tempo: has to be at least 1 (see --help)\n"
+    expect run_command("--tempo 0 O") == CommandResult { exit_code: 2, stderr: refusal }
+  })
+}
+
 // The pieces that a rhythm may be written in.
 table Scrap | marks: Str {
   heavy     | "O"
@@ -139,7 +165,6 @@ test "--packets prints twelve finished packets, in color if that's asked for" wi
     plain = run_command("--packets O").stdout
     expect plain.lines().size == 12 * 23 and plain.count("╰╂╯") == 12
     expect run_command("--packets --color O").stdout.contains("\u{1b}[")
-    expect run_command("--tempo 0 O").exit_code == 2
   })
 }
 

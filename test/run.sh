@@ -54,6 +54,16 @@ prints '2878783390 22165' --packets --color --springs 2-4 'O o o O . O o . O'
 prints '4227222599 2503' --packets --compact --springs 1 OOOOOOOO
 prints '786061399 69720' --scroll --springs 18 O
 
+# The call of spring 18 is sown again from its marks, and a line is played to its last packet.
+prints '2792138232 2580' --packets --springs 18 'O o o O . O o . O'
+prints '953842837 2602' --packets --springs 1 'O o o O . v O o . ^ O & ?'
+prints '3009297093 4411' --packets --springs 301 'O o o O . O o . O'
+
+# Every mistake's mark and a bar are read, the last --springs counts, and so does only the first line.
+prints '3955132985 2579' --packets --springs 1 'O !:*v | O ~?^&'
+prints '509445627 2537' --packets --springs 4 --springs 2 ooooooo
+printf 'o | O .\nnot a rhythm\n' | prints '163337824 2572' --packets --springs=30
+
 # Every frame of a whole line is the same, however it's cut into spans.
 for span in 1-31 32 33-100 101-300 301; do "$PROGRAM" --color --springs $span 'O .'; done | cksum > parts
 prints "$(cat parts)" --color --springs 1-301 'O .'
