@@ -2,7 +2,8 @@
 import sim
 import tasks
 import extra/tui
-import server/scenarios { CommandResult, HostProcess, becomes_true, run_command, start_command }
+import server/scenarios { CommandResult, becomes_true, run_command, start_command }
+import ./end_to_end/tty { Screen, Tty }
 import ./film
 import ./rhythm { Phrase, Stroke }
 import ./score
@@ -117,12 +118,6 @@ test "a rhythm that can't be played is refused" with scenarios {
     expect run_command("...")
       == CommandResult { exit_code: 2, stderr: "anvil: a rhythm needs at least one blow: {hint}" }
   })
-}
-
-fn screen(show: HostProcess) -> Text {
-  var pane = tui.Pane.new(80, 24, 0)
-  _ = pane.push(show.terminal_output().bytes)
-  pane.frame(0).text()
 }
 
 test "a pipe gets every frame as plain whole lines, and the same ones each time" with scenarios {
@@ -246,35 +241,28 @@ test "so do those of bare stems, full joints and runners" with scenarios {
 
 test "on a terminal the packet stays in place, and the blows keep time" with scenarios {
   with_tool(() => {
-    show = start_command("--tempo 60 Oo.O", has_terminal: true)
+    tty = Tty("--tempo 60 Oo.O")
     _ = tasks.sleep(8.75s)  // This is the opening, one lift, and half of the landing.
     for sound in ["CLANG", "tink", "(rest)", "CLANG"] {
-      seen = screen(show)
+      seen = tty.screen().in_view()
       expect seen.starts_with("╔") and seen.count("SEEDS FROM") == 1
       expect seen.contains(sound)
       _ = tasks.sleep(1s)
     }
 
-    expect show.terminal_output().contains("\u{1b}[23F")
-    show.signal(:kill)
+    expect tty.output().contains("\u{1b}[23F")
+    tty.program.signal(:kill)
   })
 }
 
 // Looks at the window once in every quarter of a beat, until the program ends.
 fn watch(rhythm_marks: Str, tempo: Int) -> List<Sheet> {
-  show = start_command("--tempo {tempo} {rhythm_marks}", has_terminal: true)
-  quarter = 15s / tempo
-  var pane = tui.Pane.new(80, 24, 0), bytes_read = 0, seen = List<Sheet>()
-  _ = tasks.sleep(quarter / 2)
-  while show.exit_code() is none {
-    printed = show.terminal_output()
-    _ = pane.push(printed.bytes[bytes_read..])
-    bytes_read = printed.size
-    seen += viewer.sheets(pane.frame(0).text().trim_end())
-    _ = tasks.sleep(quarter)
+  var screen = Screen(), seen = List<Sheet>()
+  for sent in Tty("--tempo {tempo} {rhythm_marks}").poll(15s / tempo) {
+    screen.push(sent)
+    seen += viewer.sheets(screen.in_view().trim_end())
   }
 
-  expect show.exit_code() == 0
   seen
 }
 
@@ -318,9 +306,9 @@ test "all through a life, blows, rests, fumbles and fills each land one beat aft
 
 test "the smith's own life takes about four and a half minutes" with scenarios {
   with_tool(() => {
-    show = start_command("OooO.Oo.O", has_terminal: true)
-    expect show.wait_for_exit(255s) is none
-    expect show.wait_for_exit(30s) == 0
+    tty = Tty("OooO.Oo.O")
+    expect tty.program.wait_for_exit(255s) is none
+    expect tty.program.wait_for_exit(30s) == 0
   })
 }
 
@@ -328,64 +316,14 @@ test "a pipe isn't kept waiting" with scenarios {
   with_tool(() => { expect start_command("--tempo 1 O").wait_for_exit(1s) == 0 })
 }
 
-// Whether there's any control code here but a color or the end of a line.
-fn moves_cursor(sent: Str) -> Bool {
-  codes = sent.split('\u{1b}').list()[1..]
-  sent.count("\r") > sent.count("\r\n")
-    or codes.any(code => not code.cut('m').0.trim_chars(color_code).is_empty())
-}
-
-const color_code = ascii_set("[0123456789;")
-
 test "frames scroll when that's asked for, or the packet doesn't fit the window" with scenarios {
   with_tool(() => {
     (arguments, warning_time) = each(("--scroll Oo", 0s), ("OoOoOoOoOoOo", 4s))
-    show = start_command(arguments, has_terminal: true)
+    tty = Tty(arguments)
     _ = tasks.sleep(warning_time + 5s)
-    printed = show.terminal_output()
-    expect printed.count("SEEDS FROM") > 5 and not moves_cursor(printed)
-    show.signal(:kill)
+    expect tty.frames_printed() > 5 and not tty.has_moved_cursor()
+    tty.program.signal(:kill)
   })
-}
-
-// Plays a whole life in a window of this size, and returns all that was sent to it.
-fn play_in_window(arguments: Str, marks: Str, columns: Int, rows: Int) -> Text {
-  show = start_command(arguments, has_terminal: true)
-  show.resize(columns, rows)
-  show.type_text("{marks}\n")
-  expect show.wait_for_exit(1h) == 0
-  show.terminal_output()
-}
-
-fn rows_of(pane: tui.Pane, from: Size, until: Size) -> Text {
-  var text = ""
-  for number in from..until {
-    // When a line wraps, the terminal fills the rest of its last row with the packet's dark ground.
-    row = pane.row(number).map(run => run.text).join("")
-    text.add(if row.ends_with("\n") { "{row.trim_end()}\n" } else { row })
-  }
-
-  text
-}
-
-// The lines that a person would find in the window and its scrollback.
-fn all_rows(sent: Str, columns: Int, rows: Int) -> Text {
-  // A pane with a long scrollback is slow, so rows are copied out as they leave the window.
-  var pane = tui.Pane.new(columns, rows, 4), text = ""
-  for at, line in sent.split('\n').list() {
-    top = pane.lines_scrolled
-    _ = pane.push(if at == 0 { "{line}" } else { "\n{line}" })
-    text.add(rows_of(pane, top, pane.lines_scrolled))
-  }
-
-  text + rows_of(pane, pane.lines_scrolled, pane.lines_scrolled + rows)
-}
-
-// The same, from the first packet on.
-fn scrollback(sent: Str, columns: Int, rows: Int) -> Text {
-  text = all_rows(sent, columns, rows)
-  (_, some(packets)) = text.cut_text("╔") else panic("no packet")
-  "╔" + packets.trim_end() + "\n"
 }
 
 test "a frame is printed over the last just when the window has room for it" with scenarios {
@@ -404,35 +342,38 @@ test "a frame is printed over the last just when the window has room for it" wit
       }
     }
 
-    sent = play_in_window("", marks, columns, rows)
-    expect scrollback(sent, columns, rows) == expected
-    expect sent.contains("widen this window") == (columns < 79)
+    tty = Tty("", columns, rows)
+    tty.enter(marks)
+    expect tty.left_behind() == expected
+    expect tty.output().contains("widen this window") == (columns < 79)
   })
 }
 
 test "a terminal with no color is still printed over, and a dumb one isn't" with scenarios {
   with_tool(() => {
-    colorless = play_in_window("NO_COLOR=1", "O", 80, 40)
-    expect scrollback(colorless, 80, 40) == run_command("--packets O").stdout
+    colorless = Tty("NO_COLOR=1", rows: 40)
+    colorless.enter("O")
+    expect colorless.left_behind() == run_command("--packets O").stdout
 
-    dumb = play_in_window(each("TERM=dumb", "TERM=dumb --color"), "O", 80, 40)
-    expect scrollback(dumb, 80, 40) == run_command("O").stdout
+    dumb = Tty(each("TERM=dumb", "TERM=dumb --color"), rows: 40)
+    dumb.enter("O")
+    expect dumb.left_behind() == run_command("O").stdout
   })
 }
 
 test "the window is measured again for every frame" with scenarios {
   with_tool(() => {
-    show = start_command("--tempo 60 Oo.Oo.", has_terminal: true)
+    var tty = Tty("--tempo 60 Oo.Oo.")
     _ = tasks.sleep(8.25s)  // This is the opening, and half of the first lift.
     for (columns, rows, moves) in [(80, 24, 2), (78, 24, 0), (79, 24, 2), (79, 23, 0)] {
-      show.resize(columns, rows)
-      seen = show.terminal_output().size
+      tty.resize(columns, rows)
+      seen = tty.output().size
       _ = tasks.sleep(1s)
-      beat = show.terminal_output()[seen..]
+      beat = tty.output()[seen..]
       expect beat.count("SEEDS FROM") == 2 and beat.count("\u{1b}[23F") == moves
     }
 
-    show.signal(:kill)
+    tty.program.signal(:kill)
   })
 }
 
@@ -460,37 +401,33 @@ test "a piped line that isn't a rhythm is refused" with scenarios {
 
 test "a person who mistypes is asked again" with scenarios {
   with_tool(() => {
-    show = start_command("--packets", has_terminal: true)
-    show.type_text("boom\n")
-    expect becomes_true(1s, () => show.terminal_output().contains("Try again: 'b' isn't a stroke"))
-    show.type_text("OO.\n")
-    expect show.wait_for_exit(1s) == 0
-    expect show.terminal_output().contains("SPRING 31")
+    tty = Tty("--packets")
+    tty.enter("boom")
+    expect becomes_true(1s, () => tty.output().contains("Try again: 'b' isn't a stroke"))
+    tty.enter("OO.")
+    expect tty.program.wait_for_exit(1s) == 0
+    expect tty.output().contains("SPRING 31")
   })
 }
 
 test "a window that's too narrow is pointed out" with scenarios {
   with_tool(() => {
-    show = start_command("--packets", has_terminal: true)
-    show.resize(60, 24)
-    show.type_text("\n")
-    expect show.wait_for_exit(3.5s) is none and show.wait_for_exit(1s) == 0
-    expect show.terminal_output().contains("widen this window")
+    tty = Tty("--packets", columns: 60)
+    tty.enter("")
+    expect tty.program.wait_for_exit(3.5s) is none and tty.program.wait_for_exit(1s) == 0
+    expect tty.output().contains("widen this window")
   })
 }
 
 fn expect_warning_readable(arguments: Str, columns: Int, rows: Int) {
-  show = start_command(arguments, has_terminal: true)
-  show.resize(columns, rows)
-  show.type_text("\n")
+  tty = Tty(arguments, columns, rows)
+  tty.enter("")
   _ = tasks.sleep(2s)
-  var pane = tui.Pane.new(columns, rows, 0)
-  _ = pane.push(show.terminal_output().bytes)
 
   // The warning may have wrapped anywhere.
-  seen = pane.frame(0).text().words().list().join("")
+  seen = tty.screen().in_view().words().list().join("")
   expect seen.contains("apacketis79columnswide,sowidenthiswindow")
-  show.signal(:kill)
+  tty.program.signal(:kill)
 }
 
 test "that warning can still be read two seconds later" with scenarios {
@@ -535,7 +472,7 @@ fn album_of(springs: Str) -> Text {
   printed.stdout
 }
 
-fn packet_of(year: Int) -> Sheet {
+fn finished_sheet(year: Int) -> Sheet {
   [sheet] = viewer.sheets(album_of("{year}")) else panic("not one packet")
   expect sheet.year() == year
   sheet
@@ -549,7 +486,7 @@ fn Sheet.furrow(self, player: score.Player) -> List<Stroke> {
 
 test "in spring 32, Tam calls the promised variety, and Wren's fumble is dropped" with scenarios {
   with_tool(() => {
-    sheet = packet_of(32)
+    sheet = finished_sheet(32)
     expect [2, 3, 4, 5, 12].map(row => sheet.text(row, 4, 20).trim_end().replace("  ", ""))
       == ["'Twice Shy'", "Incudia geminata", "a sport of", "'Wrong-End Bell'", "and 1 older"]
     expect sheet.smiths() == ["Tam", "Wren"]
@@ -557,14 +494,15 @@ test "in spring 32, Tam calls the promised variety, and Wren's fumble is dropped
 
     answer = sheet.furrow(:apprentice)
     expect answer.size == 16 and answer.count(stroke => stroke == :bounce) == 1
-    expect sheet.growth() == packet_of(31).growth() and sheet.flower() == packet_of(31).flower()
+    expect sheet.growth() == finished_sheet(31).growth()
+      and sheet.flower() == finished_sheet(31).flower()
   })
 }
 
 test "in spring 60 Tam's last blow is Wren's first mistake, and in 61 she teaches Ivo"
     with scenarios {
   with_tool(() => {
-    last = packet_of(60)
+    last = finished_sheet(60)
     expect last.smiths() == ["Tam", "Wren"] and last.seeds().size == 2 * 19
     expect rhythm.written(last.furrow(:master)) == ". . :"
     expect last.text(last.anvil + 1, 20, 25) == "╤═╤▒▒"
@@ -573,7 +511,7 @@ test "in spring 60 Tam's last blow is Wren's first mistake, and in 61 she teache
     expect [-1, 0, 1].map(row => last.text(last.anvil + row, 54, 59)) == ["╭▒▒▒╮", " ▓▓▓╯", "▟███▙"]
 
     call = last.seeds()[..19].map(seed => viewer.Played { ..seed, player: :master })
-    lesson = packet_of(61)
+    lesson = finished_sheet(61)
     expect lesson.smiths() == ["Wren", "Ivo"] and lesson.seeds()[..19] == call
     expect lesson.furrow(:apprentice).size == 20 and lesson.advice(10) == "NEXT SPRING"
   })
@@ -581,7 +519,7 @@ test "in spring 60 Tam's last blow is Wren's first mistake, and in 61 she teache
 
 test "in spring 301, Jill teaches Ned 59 beats" with scenarios {
   with_tool(() => {
-    sheet = packet_of(301)
+    sheet = finished_sheet(301)
     expect sheet.smiths() == ["Jill", "Ned"]
     expect sheet.seeds().find_where(seed => seed.player == :apprentice) == 59
     expect sheet.label(7).ends_with("yr 271") and sheet.label(11).ends_with("yr 294")
@@ -620,8 +558,9 @@ test "a span plays the packets in it, ends included, from a rhythm given in any 
 
 test "a later spring is printed over in place, and leaves its finished packet" with scenarios {
   with_tool(() => {
-    sent = play_in_window("--springs 55-61", "O", 80, 40)
-    expect scrollback(sent, 80, 40) == run_command("--packets --springs 55-61 O").stdout
+    tty = Tty("--springs 55-61", rows: 40)
+    tty.enter("O")
+    expect tty.left_behind() == run_command("--packets --springs 55-61 O").stdout
   })
 }
 
@@ -731,7 +670,9 @@ test "--compact is in the help, takes no value, and doesn't excuse a bad span" w
 
 test "with --compact, the smith's own life plays in place in 23 rows" with scenarios {
   with_tool(() => {
-    left = scrollback(play_in_window("--compact", "O o o O . O o . O", 80, 23), 80, 23)
+    tty = Tty("--compact", rows: 23)
+    tty.enter("O o o O . O o . O")
+    left = tty.left_behind()
     expect left.lines().size == 264 and left == without_strips(album_of("1-31"))
   })
 }
@@ -740,7 +681,9 @@ test "it scrolls in 22 rows, with --scroll, or without --compact" with scenarios
   with_tool(() => {
     (options, rows, height) =
       each(("--compact", 22, 22), ("--compact --scroll", 23, 22), ("", 23, 23))
-    left = scrollback(play_in_window(options, "O o o O . O o . O", 80, rows), 80, rows)
+    tty = Tty(options, rows: rows)
+    tty.enter("O o o O . O o . O")
+    left = tty.left_behind()
     expect viewer.sheets(left).map(sheet => sheet.rows.size) == List.filled(700, height)
     expect left == run_command("{options} OooO.Oo.O").stdout
   })
@@ -750,66 +693,32 @@ test "a spring that keeps its strip needs a row more of the window than one that
     with scenarios {
   with_tool(() => {
     // Both packets have 30 rows in full, and only the later one's flower reaches the strip.
-    expect [182, 183].map(year => packet_of(year).rows.size) == [30, 30]
+    expect [182, 183].map(year => finished_sheet(year).rows.size) == [30, 30]
     (rows, earlier, later) =
       each((29, "", ""), (30, "--packets", ""), (31, "--packets", "--packets"))
     expected = without_strips(run_command("{earlier} --springs 182 OooO.Oo.O").stdout)
       + run_command("{later} --springs 183 OooO.Oo.O").stdout
 
-    sent = play_in_window("--compact --springs 182-183", "OooO.Oo.O", 80, rows)
-    expect scrollback(sent, 80, rows) == expected
+    tty = Tty("--compact --springs 182-183", rows: rows)
+    tty.enter("OooO.Oo.O")
+    expect tty.left_behind() == expected
   })
 }
 
-// How many frames have been printed, at every quarter of a beat until the program ends.
+// How many frames are printed in each quarter of a beat, until the program ends.
 fn pace(options: Str) -> List<Int> {
-  show = start_command("{options} --tempo 60 --springs 1-2 O.", has_terminal: true)
-  var counts = List<Int>()
-  _ = tasks.sleep(125ms)
-  while show.exit_code() is none {
-    counts.push(show.terminal_output().count("SEEDS FROM"))
-    _ = tasks.sleep(250ms)
-  }
-
-  expect show.exit_code() == 0
-  counts
+  Tty("{options} --tempo 60 --springs 1-2 O.").poll(250ms).map(sent => sent.count("SEEDS FROM"))
 }
 
 test "--compact changes no frame's timing" with scenarios {
   with_tool(() => { expect pace("--compact") == pace("") })
 }
 
-// A terminal that the program shares with the shell, and with the echo of what's typed. `sent` is
-// all that it has been sent by any of them.
-type Window { show: HostProcess, columns: Int, rows: Int, sent: Text = "", bytes_read: Size = 0 }
-
-fn Window.new(arguments: Str, columns: Int = 80, rows: Int = 24) -> Window {
-  show = start_command(arguments, has_terminal: true)
-  show.resize(columns, rows)
-  Window { show, columns, rows }
-}
-
-// Adds text from someone else, after all that the program has printed so far.
-fn Window.print(edit self, text: Str) {
-  printed = @show.terminal_output()
-  @sent.add(printed[@bytes_read..] + text.replace("\n", "\r\n"))
-  @bytes_read = printed.size
-}
-
-fn Window.frames_printed(self) -> Int { @show.terminal_output().count("SEEDS FROM THE ANVIL ·") }
-
-fn Window.suspend_while_printing(edit self, text: Str) {
-  @show.signal(:stop)
+fn Tty.suspend_while_printing(edit self, text: Str) {
+  @program.signal(:stop)
   _ = tasks.sleep(1s)
   @print(text)
-  @show.signal(:cont)
-}
-
-// Waits for the program to end, and returns what's left from the first packet on.
-fn Window.finish(edit self) -> Text {
-  expect @show.wait_for_exit(1h) == 0
-  @print("")
-  scrollback(@sent, @columns, @rows)
+  @program.signal(:cont)
 }
 
 // Every frame of a run, as a pipe gets it.
@@ -830,11 +739,11 @@ test "after Ctrl-Z and fg, a spring finishes below what was printed meanwhile" w
     other = each(run_command("--packets --springs 24 O").stdout, "")
     shell = "^Z\n[1]+  Stopped\n{other}$ fg\nanvil {arguments}\n"
 
-    var window = Window(arguments)
+    var tty = Tty(arguments)
     _ = tasks.sleep(2.01s)
-    interrupted = frames_of(arguments)[window.frames_printed() - 1]
-    window.suspend_while_printing(shell)
-    expect without_blank_lines(window.finish()) == interrupted + shell + album_of("1")
+    interrupted = frames_of(arguments)[tty.frames_printed() - 1]
+    tty.suspend_while_printing(shell)
+    expect without_blank_lines(tty.left_behind()) == interrupted + shell + album_of("1")
   })
 }
 
@@ -855,21 +764,21 @@ test "however it's suspended, a spring skips no frame and covers nothing but its
     sim.set_max_delay(0ms)
     arguments = "--tempo 600 --springs 1-2 {if is_compact { "--compact" } else { "" }} O."
     frames = frames_of(arguments)
-    var window = Window(arguments, rows: if is_tall { 60 } else { 24 })
+    var tty = Tty(arguments, rows: if is_tall { 60 } else { 24 })
 
     // What others printed, by the number of frames that came before it.
     var others = Map<Int, Text>()
     for suspension in suspensions {
       _ = tasks.sleep(10ms * suspension.after + 1ms)
-      if window.show.exit_code() is not none { break }
+      if tty.program.exit_code() is not none { break }
       lines = List.filled_by(suspension.lines, line => "line {line}\n").join("")
       text = "^Z\n" + lines + if suspension.ends_in_prompt { "$" } else { "" }
-      others.get_or_insert(window.frames_printed(), "").add(text)
-      window.suspend_while_printing(text)
+      others.get_or_insert(tty.frames_printed(), "").add(text)
+      tty.suspend_while_printing(text)
     }
 
-    left = window.finish()
-    expect window.frames_printed() == frames.size
+    left = tty.left_behind()
+    expect tty.frames_printed() == frames.size
 
     var expected = ""
     for at, frame in frames {
@@ -893,14 +802,14 @@ test "a stop at any instant of printing a frame covers nothing that others print
     lines = List.filled_by(each(1, 30), line => "<line {line}>")
     var was_cursor_up = false
     for offset in 0..20 {
-      var window = Window(arguments)
+      var tty = Tty(arguments)
       _ = tasks.sleep(798ms + 500us * offset)  // The opening is held for 800 ms.
-      window.suspend_while_printing("^Z\n{lines.join("\n")}\n")
-      if window.sent.contains("F^Z") { was_cursor_up = true }
+      tty.suspend_while_printing("^Z\n{lines.join("\n")}\n")
+      if tty.sent().contains("F^Z") { was_cursor_up = true }
 
-      _ = window.finish()
-      expect window.frames_printed() == frames_of(arguments).size
-      rows = all_rows(window.sent, 80, 24)
+      tty.finish()
+      expect tty.frames_printed() == frames_of(arguments).size
+      rows = tty.screen().with_scrollback()
       expect lines.all(line => rows.contains("\n{line}"))
       expect rows.trim_end().ends_with("\n{run_command("--packets {arguments}").stdout.trim_end()}")
     }
@@ -911,43 +820,43 @@ test "a stop at any instant of printing a frame covers nothing that others print
 
 test "--scroll never moves the cursor, even after being suspended" with scenarios {
   with_tool(() => {
-    var window = Window("--scroll --springs 1-2 O")
+    var tty = Tty("--scroll --springs 1-2 O")
     _ = tasks.sleep(4s)
-    window.suspend_while_printing("")
-    expect window.finish() == run_command("--springs 1-2 O").stdout
-    expect not moves_cursor(window.sent)
+    tty.suspend_while_printing("")
+    expect tty.left_behind() == run_command("--springs 1-2 O").stdout
+    expect not tty.has_moved_cursor()
   })
 }
 
 // Returns as soon as this many frames have been printed.
-fn Window.wait_for_frames(self, count: Int) {
+fn Tty.wait_for_frames(self, count: Int) {
   while @frames_printed() < count { _ = tasks.sleep(50ms) }
 }
 
 test "a key pressed while a finished packet stands still leaves no trace" with scenarios {
   with_tool(() => {
-    var window = Window("--springs 1-2 OooO.Oo.O", each(80, 100))
-    window.wait_for_frames(frames_of("--springs 1 OooO.Oo.O").size)
-    window.print(each(" ", "^[[B"))
-    expect window.finish() == album_of("1-2")
+    var tty = Tty("--springs 1-2 OooO.Oo.O", each(80, 100))
+    tty.wait_for_frames(frames_of("--springs 1 OooO.Oo.O").size)
+    tty.print(each(" ", "^[[B"))
+    expect tty.left_behind() == album_of("1-2")
   })
 }
 
 // Types at the prompt, and then ends the input with Ctrl-D.
-fn Window.type_and_close(edit self, marks: Str) {
+fn Tty.type_and_close(edit self, marks: Str) {
   _ = tasks.sleep(1s)
   @print(marks)
-  @show.type_text(marks)
-  @show.close_input()
+  @program.type_text(marks)
+  @program.close_input()
 }
 
 test "a rhythm that's ended with Ctrl-D stays on its own line, above one packet" with scenarios {
   with_tool(() => {
-    var window = Window("--springs 1")
-    window.type_and_close("O o .")
+    var tty = Tty("--springs 1")
+    tty.type_and_close("O o .")
     packet = run_command("--packets --springs 1 Oo.").stdout
-    expect window.finish() == packet
-    expect all_rows(window.sent, 80, 24).contains(" o . O\nO o .\n{packet}")
+    expect tty.left_behind() == packet
+    expect tty.screen().with_scrollback().contains(" o . O\nO o .\n{packet}")
   })
 }
 
@@ -986,18 +895,18 @@ test "whatever is typed between springs, each packet that plays in place has its
   columns: Columns,
 ) with scenarios {
   with_tool(() => {
-    var window = Window("--tempo 600 --springs 1-3 O", columns)
+    var tty = Tty("--tempo 600 --springs 1-3 O", columns)
     var has_spare_lines = false
     for (springs, keys) in [("1", first_keys), ("1-2", later_keys)] {
       echo = keys.map(key => key.echo).join("")
-      window.wait_for_frames(frames_of("--springs {springs} O").size)
-      window.print(echo)
+      tty.wait_for_frames(frames_of("--springs {springs} O").size)
+      tty.print(echo)
       if keys.has(:enter) or echo.replace("\t", " ".repeat(8)).size >= columns {
         has_spare_lines = true
       }
     }
 
-    left = row_by_row(window.finish(), columns)
+    left = row_by_row(tty.left_behind(), columns)
     packets = frames_of("--packets --springs 1-3 O")
     expect left.count("SEEDS FROM") == 3
     expect packets.all(packet => "\n{left}".contains("\n{packet}"))
@@ -1010,15 +919,17 @@ test "the first packet begins on a row of its own, and covers nothing that was t
   columns: Columns,
 ) with scenarios {
   with_tool(() => {
-    var window = Window("--springs 1 OooO.Oo.O", columns)
-    window.sent = keys.map(key => key.echo).join("").replace("\n", "\r\n")
+    var tty = Tty("--springs 1 OooO.Oo.O", columns)
+    tty.print(keys.map(key => key.echo).join(""))
+    expect tty.output() == ""
 
     // A key that's erased in the last column still shows, to the right of the cursor. That may go.
-    earlier = all_rows(window.sent + "\u{1b}[K", columns, 24)
+    var earlier = tty.screen()
+    earlier.push("\u{1b}[K")
 
-    _ = window.finish()
-    expect without_blank_lines(row_by_row(all_rows(window.sent, columns, 24), columns))
-      == without_blank_lines(row_by_row(earlier + album_of("1"), columns))
+    tty.finish()
+    expect without_blank_lines(row_by_row(tty.screen().with_scrollback(), columns))
+      == without_blank_lines(row_by_row(earlier.with_scrollback() + album_of("1"), columns))
   })
 }
 
@@ -1029,10 +940,10 @@ test "Ctrl-D at the prompt leaves the same screen as Enter, however the packets 
     arguments = "{each("", "TERM=dumb")} {options} --springs 1"
     marks = each("O", "  ", "boom")
     screens = [marks, "{marks}\n"].map(typed => {
-      var window = Window(arguments, rows: rows)
-      window.type_and_close(typed)
-      _ = window.finish()
-      all_rows(window.sent, 80, rows)
+      var tty = Tty(arguments, rows: rows)
+      tty.type_and_close(typed)
+      tty.finish()
+      tty.screen().with_scrollback()
     })
 
     expect screens[0] == screens[1]
@@ -1045,26 +956,25 @@ fn too_short(rows: Int) -> Text {
 
 // Fails unless just this is said, and the first frame comes four seconds later. If nothing is to be
 // said, it has to come at once.
-fn expect_warned(window: Window, warnings: Str) {
+fn expect_warned(tty: Tty, warnings: Str) {
   _ = tasks.sleep(100ms)
   if warnings != "" {
     _ = tasks.sleep(3.8s)
-    expect window.show.terminal_output().replace("\r\n", "\n") == warnings
+    expect tty.output().replace("\r\n", "\n") == warnings
     _ = tasks.sleep(200ms)
   }
 
-  expect window.frames_printed() > 0
-  expect window.show.terminal_output().count("anvil: ") == warnings.count("anvil: ")
+  expect tty.frames_printed() > 0
+  expect tty.output().count("anvil: ") == warnings.count("anvil: ")
 }
 
 test "a window that's too short is pointed out once, and then every frame scrolls" with scenarios {
   with_tool(() => {
-    var window = Window("{each("", "--compact")} X..X..X...X.X...")
-    expect_warned(window, too_short(25))
-    expect window.show.wait_for_exit(1h) == 0
-    sent = window.show.terminal_output()
-    expect window.frames_printed() == 1042 and sent.count("anvil: ") == 1
-    expect not moves_cursor(sent)
+    tty = Tty("{each("", "--compact")} X..X..X...X.X...")
+    expect_warned(tty, too_short(25))
+    tty.finish()
+    expect tty.frames_printed() == 1042 and tty.output().count("anvil: ") == 1
+    expect not tty.has_moved_cursor()
   })
 }
 
@@ -1086,16 +996,16 @@ test "the warning gives the span's tallest packet, and only comes where that cou
       ("O", 78, 23, too_narrow + too_short(24)),
       ("--scroll O", 78, 23, too_narrow),
     )
-    window = Window(arguments, columns, rows)
-    expect_warned(window, warnings)
-    window.show.signal(:kill)
+    tty = Tty(arguments, columns, rows)
+    expect_warned(tty, warnings)
+    tty.program.signal(:kill)
   })
 }
 
 test "a pipe gets no such warning and no wait, even from a short window" with scenarios {
   with_tool(() => {
-    show = start_command("--color X..X..X...X.X...", has_piped_output: true, has_terminal: true)
-    expect show.wait_for_exit(1s) == 0 and show.terminal_output() == ""
+    tty = Tty("--color X..X..X...X.X...", pipes_output: true)
+    expect tty.program.wait_for_exit(1s) == 0 and tty.output() == ""
   })
 }
 
@@ -1115,13 +1025,13 @@ test "no spring scrolls for want of rows without a warning, and the rows that it
     heights = frames_of("--packets {arguments}").map(packet => packet.lines().size)
     needed = 1 + (heights.max() else panic("no packet"))
 
-    window = Window(arguments, rows: needed + spare_rows)
-    expect_warned(window, if spare_rows < 0 { too_short(needed) } else { "" })
-    expect window.show.wait_for_exit(1h) == 0
+    tty = Tty(arguments, rows: needed + spare_rows)
+    expect_warned(tty, if spare_rows < 0 { too_short(needed) } else { "" })
+    tty.finish()
 
     // The springs that fit still play in place.
-    sent = window.show.terminal_output()
-    expect heights.all(height => sent.contains("\u{1b}[{height}F") == (height < window.rows))
+    sent = tty.output()
+    expect heights.all(height => sent.contains("\u{1b}[{height}F") == (height < tty.rows))
     expect sent.count("anvil: ") == if spare_rows < 0 { 1 } else { 0 }
   })
 }
@@ -1136,11 +1046,10 @@ fn time_frames(arguments: Str) -> List<Held> {
     Held { caption: "{sheet.text(sheet.rows.size - 2, 2, 77).trim()}", half_beats: 0 }
   })
 
-  window = Window(arguments, rows: 200)
-  _ = tasks.sleep(100ms)
-  while window.show.exit_code() is none {
-    held[window.frames_printed() - 1].half_beats += 1
-    _ = tasks.sleep(200ms)
+  var printed = 0
+  for sent in Tty(arguments, rows: 200).poll(200ms) {
+    printed += sent.count("SEEDS FROM THE ANVIL ·")
+    held[printed - 1].half_beats += 1
   }
 
   held
@@ -1210,9 +1119,9 @@ test "the smith's own first twelve springs keep their pause of one beat" with sc
 
 // The colors of the variety's name on each finished packet.
 fn name_colors(arguments: Str) -> List<tui.Color> {
-  show = start_command("{arguments} --packets", has_terminal: true)
-  expect show.wait_for_exit(1s) == 0
-  lines = show.terminal_output().lines()
+  tty = Tty("{arguments} --packets")
+  expect tty.program.wait_for_exit(1s) == 0
+  lines = tty.output().lines()
   var colors = List<tui.Color>()
   for at, line in lines {
     if line.contains("SEEDS FROM THE ANVIL") { colors.push(viewer.colors_of(lines[at + 2])[4]) }
