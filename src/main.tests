@@ -125,7 +125,7 @@ test "a pipe gets every frame as plain whole lines, and the same ones each time"
     printed = run_command("O").stdout
     expect printed.lines().all(line => line.char_count() == 79) and printed.ends_with("\n")
     expect not printed.contains("\u{1b}")
-    expect printed.count("SPRING 1 ") == 16
+    expect viewer.sheets(printed).count(sheet => sheet.year() == 1) == 16
     expect run_command("O") == CommandResult { stdout: printed }
   })
 }
@@ -245,7 +245,7 @@ test "on a terminal the packet stays in place, and the blows keep time" with sce
     _ = tasks.sleep(8.75s)  // This is the opening, one lift, and half of the landing.
     for sound in ["CLANG", "tink", "(rest)", "CLANG"] {
       seen = tty.screen().in_view()
-      expect seen.starts_with("╔") and seen.count("SEEDS FROM") == 1
+      expect seen.starts_with("╔") and viewer.frames(seen).size == 1
       expect seen.contains(sound)
       _ = tasks.sleep(1s)
     }
@@ -370,7 +370,7 @@ test "the window is measured again for every frame" with scenarios {
       seen = tty.output().size
       _ = tasks.sleep(1s)
       beat = tty.output()[seen..]
-      expect beat.count("SEEDS FROM") == 2 and beat.count("\u{1b}[23F") == moves
+      expect viewer.frames(beat).size == 2 and beat.count("\u{1b}[23F") == moves
     }
 
     tty.program.signal(:kill)
@@ -604,10 +604,11 @@ test "so is any other form, with the option's limits" with scenarios {
 
 // Takes the line under each top border out of what was printed.
 fn without_strips(printed: Str) -> Text {
-  var kept = "", is_strip = false
-  for line in printed.lines() {
-    if not is_strip { kept.add("{line}\n") }
-    is_strip = line.contains("SEEDS FROM THE ANVIL")
+  var kept = ""
+  for frame in viewer.frames(printed) {
+    for row, line in frame.lines() {
+      if row != 1 { kept.add("{line}\n") }
+    }
   }
 
   kept
@@ -707,7 +708,7 @@ test "a spring that keeps its strip needs a row more of the window than one that
 
 // How many frames are printed in each quarter of a beat, until the program ends.
 fn pace(options: Str) -> List<Int> {
-  Tty("{options} --tempo 60 --springs 1-2 O.").poll(250ms).map(sent => sent.count("SEEDS FROM"))
+  Tty("{options} --tempo 60 --springs 1-2 O.").poll(250ms).map(sent => viewer.frames(sent).size)
 }
 
 test "--compact changes no frame's timing" with scenarios {
@@ -722,12 +723,7 @@ fn Tty.suspend_while_printing(edit self, text: Str) {
 }
 
 // Every frame of a run, as a pipe gets it.
-fn frames_of(arguments: Str) -> List<Text> {
-  run_command(arguments).stdout
-    .split_text("╝\n")
-    .filter(rows => rows != "")
-    .map(rows => "{rows}╝\n")
-}
+fn piped_frames(arguments: Str) -> List<Text> { viewer.frames(run_command(arguments).stdout) }
 
 fn without_blank_lines(text: Str) -> Text {
   text.lines().filter(line => not line.is_blank()).map(line => "{line}\n").join("")
@@ -741,7 +737,7 @@ test "after Ctrl-Z and fg, a spring finishes below what was printed meanwhile" w
 
     var tty = Tty(arguments)
     _ = tasks.sleep(2.01s)
-    interrupted = frames_of(arguments)[tty.frames_printed() - 1]
+    interrupted = piped_frames(arguments)[tty.frames_printed() - 1]
     tty.suspend_while_printing(shell)
     expect without_blank_lines(tty.left_behind()) == interrupted + shell + album_of("1")
   })
@@ -763,7 +759,7 @@ test "however it's suspended, a spring skips no frame and covers nothing but its
     // Printing then takes no time, so each stop falls between frames. The next test has the others.
     sim.set_max_delay(0ms)
     arguments = "--tempo 600 --springs 1-2 {if is_compact { "--compact" } else { "" }} O."
-    frames = frames_of(arguments)
+    frames = piped_frames(arguments)
     var tty = Tty(arguments, rows: if is_tall { 60 } else { 24 })
 
     // What others printed, by the number of frames that came before it.
@@ -808,7 +804,7 @@ test "a stop at any instant of printing a frame covers nothing that others print
       if tty.sent().contains("F^Z") { was_cursor_up = true }
 
       tty.finish()
-      expect tty.frames_printed() == frames_of(arguments).size
+      expect tty.frames_printed() == piped_frames(arguments).size
       rows = tty.screen().with_scrollback()
       expect lines.all(line => rows.contains("\n{line}"))
       expect rows.trim_end().ends_with("\n{run_command("--packets {arguments}").stdout.trim_end()}")
@@ -836,7 +832,7 @@ fn Tty.wait_for_frames(self, count: Int) {
 test "a key pressed while a finished packet stands still leaves no trace" with scenarios {
   with_tool(() => {
     var tty = Tty("--springs 1-2 OooO.Oo.O", each(80, 100))
-    tty.wait_for_frames(frames_of("--springs 1 OooO.Oo.O").size)
+    tty.wait_for_frames(piped_frames("--springs 1 OooO.Oo.O").size)
     tty.print(each(" ", "^[[B"))
     expect tty.left_behind() == album_of("1-2")
   })
@@ -899,7 +895,7 @@ test "whatever is typed between springs, each packet that plays in place has its
     var has_spare_lines = false
     for (springs, keys) in [("1", first_keys), ("1-2", later_keys)] {
       echo = keys.map(key => key.echo).join("")
-      tty.wait_for_frames(frames_of("--springs {springs} O").size)
+      tty.wait_for_frames(piped_frames("--springs {springs} O").size)
       tty.print(echo)
       if keys.has(:enter) or echo.replace("\t", " ".repeat(8)).size >= columns {
         has_spare_lines = true
@@ -907,8 +903,8 @@ test "whatever is typed between springs, each packet that plays in place has its
     }
 
     left = row_by_row(tty.left_behind(), columns)
-    packets = frames_of("--packets --springs 1-3 O")
-    expect left.count("SEEDS FROM") == 3
+    packets = piped_frames("--packets --springs 1-3 O")
+    expect left.count("SEEDS FROM") == 3  // No scrap of another title is left.
     expect packets.all(packet => "\n{left}".contains("\n{packet}"))
     expect has_spare_lines or left == packets.join("")
   })
@@ -1022,7 +1018,7 @@ test "no spring scrolls for want of rows without a warning, and the rows that it
     springs = "{from.year()}-{min(from.year() + 2, 301)}"
     options = if is_compact { "--compact" } else { "" }
     arguments = "{options} --springs {springs} '{rhythm.written(first)}'"
-    heights = frames_of("--packets {arguments}").map(packet => packet.lines().size)
+    heights = piped_frames("--packets {arguments}").map(packet => packet.lines().size)
     needed = 1 + (heights.max() else panic("no packet"))
 
     tty = Tty(arguments, rows: needed + spare_rows)
@@ -1041,14 +1037,13 @@ data Held { caption: Text, half_beats: Int }
 
 fn time_frames(arguments: Str) -> List<Held> {
   sim.set_max_delay(0ms)
-  var held = frames_of(arguments).map(frame => {
-    sheet = viewer.sheets(frame)[0]
+  var held = viewer.sheets(run_command(arguments).stdout).map(sheet => {
     Held { caption: "{sheet.text(sheet.rows.size - 2, 2, 77).trim()}", half_beats: 0 }
   })
 
   var printed = 0
   for sent in Tty(arguments, rows: 200).poll(200ms) {
-    printed += sent.count("SEEDS FROM THE ANVIL ·")
+    printed += viewer.frames(sent).size
     held[printed - 1].half_beats += 1
   }
 
@@ -1121,13 +1116,7 @@ test "the smith's own first twelve springs keep their pause of one beat" with sc
 fn name_colors(arguments: Str) -> List<tui.Color> {
   tty = Tty("{arguments} --packets")
   expect tty.program.wait_for_exit(1s) == 0
-  lines = tty.output().lines()
-  var colors = List<tui.Color>()
-  for at, line in lines {
-    if line.contains("SEEDS FROM THE ANVIL") { colors.push(viewer.colors_of(lines[at + 2])[4]) }
-  }
-
-  colors
+  viewer.frames(tty.output()).map(frame => viewer.colors_of(frame.lines()[2])[4])
 }
 
 test "with 16 colors, no variety of the smith's own line is named in its parent's color"

@@ -14,14 +14,26 @@ pub fn sheet(lines: [Text]) -> Sheet {
   Sheet { rows: lines.map(line => line.char_list()), anvil }
 }
 
-pub fn sheets(printed: Str) -> List<Sheet> {
-  var found = List<Sheet>(), lines = List<Text>()
+// Cuts what was printed into frames, with or without color. Each runs from its title to the next
+// one, and whatever comes before the first is left out.
+pub fn frames(printed: Str) -> List<Text> {
+  var found = List<Text>()
   for line in printed.lines() {
-    lines.push(line)
-    if line.starts_with("╚") { found.push(sheet(replace(edit lines, []))) }
+    if line.contains("SEEDS FROM THE ANVIL ·") { found.push("") }
+    if edit found.last() is some(frame) { frame.add("{line}\n") }
   }
 
-  expect lines.is_empty()
+  found
+}
+
+// Fails unless what was printed is whole frames, and nothing else.
+pub fn sheets(printed: Str) -> List<Sheet> {
+  found = frames(printed).map(frame => sheet(frame.lines().map(line => "{line}")))
+  expect found.sum(whole => whole.rows.size) == printed.lines().size
+  for whole in found {
+    expect whole.rows.find_where(row => row.first() == '╚') == whole.rows.size - 1
+  }
+
   found
 }
 

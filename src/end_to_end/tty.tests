@@ -2,6 +2,7 @@
 import tasks
 import extra/tui
 import server/scenarios { HostProcess, start_command }
+import ../viewer
 
 // The program shares its terminal with the shell, and with the echo of what's typed. `shared` is
 // all that any of them had sent when someone else last printed, and it has the program's first
@@ -38,7 +39,7 @@ pub fn Tty.output(self) -> Text { @program.terminal_output() }
 // All that anyone has sent.
 pub fn Tty.sent(self) -> Text { @shared + @output()[@bytes_shared..] }
 
-pub fn Tty.frames_printed(self) -> Int { @output().count("SEEDS FROM THE ANVIL ·") }
+pub fn Tty.frames_printed(self) -> Int { viewer.frames(@output()).size }
 
 // Whether the program has sent any control code but a color or the end of a line.
 pub fn Tty.has_moved_cursor(self) -> Bool {
