@@ -1,4 +1,5 @@
 import unicode/wrapping
+import ./samples { springs_in_two_lives }
 
 // A kind of mistake is kept at most once in a life, so these are all the names that a line can
 // have.
@@ -25,8 +26,8 @@ test "a name is numbered only when it has an older namesake" {
 }
 
 test "all the advice fits its panel, and none is given in two springs of the first two lives" {
-  given =
-    life.dates[..=22].flat_map(date => advice_for(date.chapter, people.playing(date, :master).sex))
+  dates = life.dates[..springs_in_two_lives]
+  given = dates.flat_map(date => advice_for(date.chapter, people.playing(date, :master).sex))
   expect Set.of(given).size == given.size
   for text in given {
     expect wrapping.at_spaces(text, 19.0, word => F64(word.char_count())).size <= 6

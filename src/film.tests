@@ -5,10 +5,8 @@ import ./catalog
 import ./gesture { Pose }
 import ./life { Chapter, Date }
 import ./rhythm { Phrase, Stroke }
+import ./samples { ShortPhrase, springs_in_first_life, springs_in_two_lives }
 import ./viewer { Played }
-
-// Drawing every frame of a spring is slow, so generated phrases are kept to a few furrows' worth.
-type ShortPhrase = Phrase where it.size <= 40
 
 fn packet_on(first: Phrase, date: Date) -> Packet {
   packet.packets(life.line(first).filter(spring => spring.date == date))[0]
@@ -254,7 +252,7 @@ fn expect_word_seen(shown: Packet, frame: Frame, seen: Canvas) {
 // The poses and the word follow from the stroke, its player and whether it's a fill. The first loop
 // checks that this life has every such beat that can be played.
 test "no stroke hides a hammer or its own word, whoever plays it, in any spring" {
-  album = packet.packets(life.line(rhythm.parse("Oo.!:*v~?^&"))[..=22])
+  album = packet.packets(life.line(rhythm.parse("Oo.!:*v~?^&"))[..springs_in_two_lives])
   beats = album.flat_map(shown => copy shown.drill.beats)
   for stroke in Stroke.all {
     played = beats.filter(beat => beat.stroke == stroke)
@@ -351,7 +349,8 @@ test "every frame shows both faces, the word for what landed, and the panels" (
 }
 
 test "they all show beside the widest and lowest plants, in every spring" {
-  expect_nothing_hidden(rhythm.parse(each("o o O .", "!:*v~?^&.o*!*!*!*!")), each(life.dates[..12]))
+  first = rhythm.parse(each("o o O .", "!:*v~?^&.o*!*!*!*!"))
+  expect_nothing_hidden(first, each(life.dates[..springs_in_first_life]))
 }
 
 test "they all show for every later pair of smiths, beside a wide and low plant" {
@@ -463,7 +462,7 @@ fn coloring(shown: Packet, palette: ColorSupport) -> Coloring {
 test "each kept mistake changes the color of the flower and then of the name, on any terminal" (
   first: ShortPhrase,
 ) {
-  album = packet.packets(life.line(first)[..=22])
+  album = packet.packets(life.line(first)[..springs_in_two_lives])
   for palette in [ColorSupport.ansi16, ColorSupport.ansi256, ColorSupport.true_color] {
     seen = album.map(shown => coloring(shown, palette))
     for at, shown in album {

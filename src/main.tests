@@ -6,6 +6,7 @@ import server/scenarios { CommandResult, becomes_true, run_command, start_comman
 import ./end_to_end/tty { Screen, Tty }
 import ./film
 import ./rhythm { Phrase, Stroke }
+import ./samples { TinyPhrase, springs_in_first_life }
 import ./score
 import ./story
 import ./viewer { Sheet }
@@ -273,7 +274,7 @@ test "all through a life, blows, rests, fumbles and fills each land one beat aft
     sim.set_max_delay(0ms)
     springs = watch(".Oo", 75).chunks_by(sheet => sheet.year()).list()
     expect springs.size == 12
-    for count, spring in life.line(rhythm.parse(".Oo"))[..12] {
+    for count, spring in life.line(rhythm.parse(".Oo"))[..springs_in_first_life] {
       landings = springs[count].map(sheet => sheet.landings())
       var starts = List<Int>()
       for at in 1..landings.size {
@@ -1005,11 +1006,10 @@ test "a pipe gets no such warning and no wait, even from a short window" with sc
   })
 }
 
-type ShortPhrase = Phrase where it.size <= 16
 type Spare = Int where -3 <= it <= 2
 
 test "no spring scrolls for want of rows without a warning, and the rows that it asks for will do" (
-  first: ShortPhrase,
+  first: TinyPhrase,
   from: life.Date,
   spare_rows: Spare,
   is_compact: Bool,
@@ -1091,7 +1091,7 @@ fn expect_time_to_read(first: Phrase, date: life.Date) {
 }
 
 test "a missed blow's caption stays for six beats in any spring, and only the pause is lengthened" (
-  first: ShortPhrase,
+  first: TinyPhrase,
   date: life.Date,
 ) with scenarios {
   with_tool(() => expect_time_to_read(first, date))
@@ -1106,7 +1106,7 @@ test "so it does in the shortest rhythms, in every year when blows are missed" w
 
 test "the smith's own first twelve springs keep their pause of one beat" with scenarios {
   with_tool(() => {
-    spring = life.line(rhythm.heirloom())[each(0..12)]
+    spring = life.line(rhythm.heirloom())[each(0..springs_in_first_life)]
     held = time_frames("--springs {spring.date.year()} OooO.Oo.O")
     expect held.map(frame => frame.half_beats) == timetable(spring, 2)
   })

@@ -1,11 +1,12 @@
 import ./people { Person }
+import ./samples { springs_in_two_lives }
 
 fn told(date: Date) -> List<Text> {
   [opening(date), calling(date), filling(date), answering(date), verdict(date)]
 }
 
 test "no opening line or verdict is repeated in the first two lives" {
-  lines = life.dates[..=22].flat_map(date => [opening(date), verdict(date)])
+  lines = life.dates[..springs_in_two_lives].flat_map(date => [opening(date), verdict(date)])
   expect Set.of(lines.map(line => nameless(line))).size == lines.size
 }
 
