@@ -2,40 +2,18 @@
 import sim
 import tasks
 import extra/tui
-import server/scenarios { CommandResult, becomes_true, run_command, start_command }
-import ./end_to_end/tty { Screen, Tty }
+import server/scenarios { CommandResult, run_command, start_command }
+import ./end_to_end/pipe { album_of, finished_sheet, piped_frames }
+import ./end_to_end/tty { Screen, Tty, without_blank_lines }
 import ./film
+import ./life
 import ./rhythm { Phrase, Stroke }
 import ./samples { TinyPhrase, springs_in_first_life }
 import ./score
 import ./story
 import ./viewer { Sheet }
-import ./life
 
-fn with_tool(scene: fn()) { scenarios.run(main, autostart: false, scene) }
-
-test "the first rhythm may be given as arguments" with scenarios {
-  with_tool(() => {
-    expect run_command("--packets Xx .X").stdout.contains("Maud O o . O ")
-  })
-}
-
-test "a dash in a rhythm is a rest, and not the start of an option" with scenarios {
-  with_tool(() => {
-    expect run_command("--packets X -- x").stdout.contains("Maud O . . o ")
-    expect run_command("--packets -xX").stdout.contains("Maud . o O ")
-  })
-}
-
-test "a -- ahead of the rhythm only ends the options, and dots or quotes begin with two rests"
-    with scenarios {
-  with_tool(() => {
-    expect run_command("--packets -- X x") == run_command("--packets Oo")
-
-    rested = run_command("--packets {each(".. X x", "'-- X x'")}")
-    expect rested.exit_code == 0 and rested.stdout.contains("Maud . . O o ")
-  })
-}
+pub fn with_tool(scene: fn()) { scenarios.run(main, autostart: false, scene) }
 
 test "help is still given, and a mistyped option is still called one" with scenarios {
   with_tool(() => {
@@ -70,54 +48,6 @@ test "a tempo of 0 is refused" with scenarios {
   with_tool(() => {
     refusal = "anvil: --tempo: has to be at least 1 (see --help)\n"
     expect run_command("--tempo 0 O") == CommandResult { exit_code: 2, stderr: refusal }
-  })
-}
-
-// The pieces that a rhythm may be written in.
-table Scrap | marks: Str {
-  heavy     | "O"
-  light     | "x"
-  dot       | "."
-  dash      | "-"
-  dashes    | "--"
-  mistake   | "v"
-  bar       | "|"
-  gap       | " "
-}
-
-type Scraps = List<Scrap> where it.size <= 8
-
-test "a rhythm grows the same packets from arguments as from the prompt" (
-  before: Scraps,
-  after: Scraps,
-  is_option_last: Bool,
-) with scenarios {
-  with_tool(() => {
-    marks =
-      before.map(scrap => scrap.marks).join("") + "X" + after.map(scrap => scrap.marks).join("")
-    typed = run_command("--packets", input: marks)
-    expect typed.exit_code == 0
-    album = CommandResult { stdout: typed.stdout }
-
-    words = marks.words().map(word => "'{word}'").join(" ")
-    expect run_command("--packets -- {words}") == album
-    expect run_command("--packets '{marks}'") == album
-
-    // As for any command, a `--` ahead of the operands only ends the options.
-    if marks.words().first() != "--" {
-      expect run_command(if is_option_last { "{words} --packets" } else { "--packets {words}" })
-        == album
-    }
-  })
-}
-
-test "a rhythm that can't be played is refused" with scenarios {
-  with_tool(() => {
-    hint = "write O for heavy, o for light and . for a rest\n"
-    expect run_command("Oz")
-      == CommandResult { exit_code: 2, stderr: "anvil: 'z' isn't a stroke: {hint}" }
-    expect run_command("...")
-      == CommandResult { exit_code: 2, stderr: "anvil: a rhythm needs at least one blow: {hint}" }
   })
 }
 
@@ -378,39 +308,6 @@ test "the window is measured again for every frame" with scenarios {
   })
 }
 
-test "the first rhythm is read as a line, and a blank one or none means the smith's"
-    with scenarios {
-  with_tool(() => {
-    typed = run_command("--packets", input: "X x . X\r\n")
-    expect typed.exit_code == 0 and typed.stdout == run_command("--packets Oo.O").stdout
-    expect typed.stderr.ends_with("the smith's own: O o o O . O o . O\n")
-
-    hers = run_command("--packets OooO.Oo.O").stdout
-    for input in ["", "\n", "  \n"] { expect run_command("--packets", input: input).stdout == hers }
-  })
-}
-
-test "a piped line that isn't a rhythm is refused" with scenarios {
-  with_tool(() => {
-    for input in [copy "Oz\nO\n".bytes, [0xff, 0x0a]] {
-      refused = run_command("", input: input)
-      expect refused.exit_code == 2 and refused.stdout == ""
-      expect refused.stderr.contains("isn't a stroke")
-    }
-  })
-}
-
-test "a person who mistypes is asked again" with scenarios {
-  with_tool(() => {
-    tty = Tty("--packets")
-    tty.enter("boom")
-    expect becomes_true(1s, () => tty.output().contains("Try again: 'b' isn't a stroke"))
-    tty.enter("OO.")
-    expect tty.program.wait_for_exit(1s) == 0
-    expect tty.output().contains("SPRING 31")
-  })
-}
-
 test "a window that's too narrow is pointed out" with scenarios {
   with_tool(() => {
     tty = Tty("--packets", columns: 60)
@@ -454,29 +351,6 @@ test "finished packets are printed exactly as in golden/" with scenarios {
     typed = run_command("--packets", input: "O...O...\n")
     expect typed.exit_code == 0 and typed.stdout == long_rests_packets.utf8_lossy()
   })
-}
-
-test "a zero isn't a heavy stroke, and bars of rests have no blow" with scenarios {
-  with_tool(() => {
-    zero = run_command("'o o 0 .'")
-    expect zero.exit_code == 2 and zero.stdout == "" and zero.stderr.contains("'0' isn't a stroke")
-
-    rests = run_command("", input: ". . | . .\n")
-    expect rests.exit_code == 2 and rests.stdout == "" and rests.stderr.contains("one blow")
-  })
-}
-
-// The finished packets of these springs, from the smith's own rhythm.
-fn album_of(springs: Str) -> Text {
-  printed = run_command("--packets --springs {springs} OooO.Oo.O")
-  expect printed.exit_code == 0 and printed.stderr == ""
-  printed.stdout
-}
-
-fn finished_sheet(year: Int) -> Sheet {
-  [sheet] = viewer.sheets(album_of("{year}")) else panic("not one packet")
-  expect sheet.year() == year
-  sheet
 }
 
 fn Sheet.smiths(self) -> List<Text> { [4, 5].map(row => "{@text(@anvil + row, 3, 8).trim()}") }
@@ -528,78 +402,11 @@ test "in spring 301, Jill teaches Ned 59 beats" with scenarios {
   })
 }
 
-test "a whole line has 111 packets and 52 names, and is its parts put end to end" with scenarios {
-  with_tool(() => {
-    whole = album_of("1-301")
-    expect whole.starts_with(run_command("--packets OooO.Oo.O").stdout)
-    expect whole == album_of("1-100") + album_of("101-200") + album_of("201-301")
-
-    sheets = viewer.sheets(whole)
-    expect sheets.size == 111
-    expect Set.of(sheets.map(sheet => sheet.label(2)) + [sheets[110].advice(11)]).size == 52
-  })
-}
-
-test "a span plays the packets in it, ends included, from a rhythm given in any way"
-    with scenarios {
-  with_tool(() => {
-    given = run_command("--packets --springs 31-61 .oO")
-    expect viewer.sheets(given.stdout).filter_map(sheet => sheet.year())
-      == [31, 32, 33, 34, 39, 40, 47, 48, 54, 55, 60, 61]
-    expect run_command("--packets --springs 31-61", input: "-xX\n").stdout == given.stdout
-    expect run_command(
-      each(
-        "--packets --springs 31-61 -xX",
-        "-xX --springs=31-61 --packets",
-        "--packets --springs 31-61 -- - x X",
-      )
-    ) == given
-  })
-}
-
 test "a later spring is printed over in place, and leaves its finished packet" with scenarios {
   with_tool(() => {
     tty = Tty("--springs 55-61", rows: 40)
     tty.enter("O")
     expect tty.left_behind() == run_command("--packets --springs 55-61 O").stdout
-  })
-}
-
-test "a span with no packet is refused before a rhythm is asked for" with scenarios {
-  with_tool(() => {
-    (springs, nearest) = each(("35-38", "34 and 39"), ("5", "4 and 9"), ("296-299", "295 and 300"))
-    refusal = "anvil: --springs has no packet in it: the nearest springs with one are {nearest}\n"
-    expect run_command("--springs {springs} {each("'O o'", "")}", input: "not a rhythm\n")
-      == CommandResult { exit_code: 2, stderr: refusal }
-  })
-}
-
-test "so is any other form, with the option's limits" with scenarios {
-  with_tool(() => {
-    springs = each(
-      "302",
-      "0",
-      "0-4",
-      "1-302",
-      "61-32",
-      "17-",
-      "-17",
-      "-",
-      "--",
-      "1-2-3",
-      "1--3",
-      "+5",
-      "2.0",
-      "' 4'",
-      "''",
-      "",
-      "--packets",
-      "x",
-      "99999999999999999999",
-    )
-    refusal = "anvil: --springs takes a year or a rising span from 1 to 301, as in 24 or 5-61\n"
-    expect run_command("{each("'O o'", "")} --springs {springs}", input: "not a rhythm\n")
-      == CommandResult { exit_code: 2, stderr: refusal }
   })
 }
 
@@ -721,13 +528,6 @@ fn Tty.suspend_while_printing(edit self, text: Str) {
   _ = tasks.sleep(1s)
   @print(text)
   @program.signal(:cont)
-}
-
-// Every frame of a run, as a pipe gets it.
-fn piped_frames(arguments: Str) -> List<Text> { viewer.frames(run_command(arguments).stdout) }
-
-fn without_blank_lines(text: Str) -> Text {
-  text.lines().filter(line => not line.is_blank()).map(line => "{line}\n").join("")
 }
 
 test "after Ctrl-Z and fg, a spring finishes below what was printed meanwhile" with scenarios {

@@ -127,3 +127,7 @@ fn Screen.lines(self, from: Size, until: Size) -> Text {
 
   text
 }
+
+pub fn without_blank_lines(text: Str) -> Text {
+  text.lines().filter(line => not line.is_blank()).map(line => "{line}\n").join("")
+}
