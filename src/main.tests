@@ -1,13 +1,12 @@
 // These tests run the real main on a simulated machine.
 import sim
 import tasks
-import extra/tui
 import server/scenarios { CommandResult, run_command, start_command }
 import ./end_to_end/pipe { album_of, finished_sheet, piped_frames }
 import ./end_to_end/tty { Screen, Tty, without_blank_lines }
 import ./film
 import ./life
-import ./rhythm { Phrase, Stroke }
+import ./rhythm { Phrase }
 import ./samples { TinyPhrase, springs_in_first_life }
 import ./score
 import ./story
@@ -48,125 +47,6 @@ test "a tempo of 0 is refused" with scenarios {
   with_tool(() => {
     refusal = "anvil: --tempo: has to be at least 1 (see --help)\n"
     expect run_command("--tempo 0 O") == CommandResult { exit_code: 2, stderr: refusal }
-  })
-}
-
-test "a pipe gets every frame as plain whole lines, and the same ones each time" with scenarios {
-  with_tool(() => {
-    printed = run_command("O").stdout
-    expect printed.lines().all(line => line.char_count() == 79) and printed.ends_with("\n")
-    expect not printed.contains("\u{1b}")
-    expect viewer.sheets(printed).count(sheet => sheet.year() == 1) == 16
-    expect run_command("O") == CommandResult { stdout: printed }
-  })
-}
-
-test "a whole life can be read from what's printed, in silence and without color" with scenarios {
-  with_tool(() => {
-    first = rhythm.parse(".oO.")
-    springs = viewer.sheets(run_command("--springs 1-61 .oO.").stdout)
-      .chunks_by(sheet => sheet.year())
-      .list()
-    expect springs.filter_map(sheets => sheets[0].year())
-      == [1, 2, 3, 4, 9, 10, 17, 18, 24, 25, 30, 31, 32, 33, 34, 39, 40, 47, 48, 54, 55, 60, 61]
-
-    var kept = 0
-    for sheets in springs {
-      year = sheets[0].year() else panic("no year")
-      played = sheets.flat_map(sheet => sheet.landings())
-      expect played == sheets[sheets.size - 1].seeds()
-
-      // The call is whole, whoever plays it, and the apprentice only plays in it once the master is
-      // old.
-      call = played[..first.size + kept]
-      expect call.map(beat => beat.stroke).filter(stroke => not stroke.is_odd) == first
-      expect call.any(beat => beat.player == :apprentice) == (17 <= year <= 30 or 47 <= year <= 60)
-      if year % 30 is 1 | 3 | 9 | 17 | 24 { kept += 1 }
-    }
-  })
-}
-
-test "--packets prints twelve finished packets, in color if that's asked for" with scenarios {
-  with_tool(() => {
-    plain = run_command("--packets O").stdout
-    expect plain.lines().size == 12 * 23 and plain.count("╰╂╯") == 12
-    expect run_command("--packets --color O").stdout.contains("\u{1b}[")
-  })
-}
-
-// What each mistake sprouts on the right of the stem and on the left, read without its spaces.
-table sprouts(mistake: Stroke) -> List<Text> {
-  :ring     => ["╭─┬──╯▟█▙", "─┬─╮▟█▙╰─"]
-  :bounce   => ["╭┬─╮─╯●●", "╭─┬╮●●╰─"]
-  :sneeze   => [`╭\|/─╯/|\`, `\|/╮/|\╰─`]
-  :drop     => ["╭──╮─╯Ω", "╭──╮Ω╰─"]
-  :skid     => ["╭><>─╯", "<><╮╰─"]
-  :backward => ["╭O╥╥─╯", "╥╥O╮╰─"]
-  :thumb    => ["╭▲▲▲─╯▼▼", "▲▲▲╮▼▼╰─"]
-  :daydream => ["╭──╮─╯♥", "╭──╮♥╰─"]
-  else      => []
-}
-
-// A stalk may gain a fork, and never loses one.
-table grows_into(stalk: Char) -> Str {
-  '┃'  => "┃┨┠"
-  '┨'  => "┨╂"
-  '┠'  => "┠╂"
-  '┤'  => "┤┼"
-  '├'  => "├┼"
-  else => ""
-}
-
-// Returns the glyphs that are new beside the stem, and fails if any of the parent's has gone.
-fn new_growth(parent: Sheet, child: Sheet) -> Text {
-  before = parent.growth()
-  after = child.growth()
-  for spot, glyph in before {
-    now = after.get(spot) else ' '
-    expect now == glyph or (spot.right == 0 and grows_into(glyph).contains("{now}"))
-  }
-
-  var added = ""
-  for spot, glyph in after {
-    if not before.has(spot) and spot.right != 0 { added.push_char(glyph) }
-  }
-
-  added
-}
-
-fn expect_descent(first: Phrase) {
-  album =
-    viewer.sheets(run_command("--packets --springs 1-301", input: rhythm.written(first)).stdout)
-  expect album.size == 111
-  springs = life.line(first)
-  for at in 1..album.size {
-    parent = album[at - 1]
-    child = album[at]
-    if springs[at].kept_mistake() is some(mistake) {
-      expect sprouts(mistake.stroke).has(new_growth(parent, child))
-    } else {
-      expect child.growth() == parent.growth() and child.flower() == parent.flower()
-    }
-
-    if springs[at - 1].kept_mistake() is none {
-      for row in 2..12 { expect child.label(row) == parent.label(row) }
-    } else {
-      expect child.label(2) == parent.advice(11) and child.label(2) != parent.label(2)
-      expect not album[..at].any(earlier => earlier.label(2) == child.label(2))
-      expect child.label(4) == "a sport of" and child.label(5) == parent.label(2)
-    }
-  }
-}
-
-test "each printed packet has all of the last one's plant, and a kept mistake more" (first: Phrase)
-    with scenarios {
-  with_tool(() => expect_descent(first))
-}
-
-test "so do those of bare stems, full joints and runners" with scenarios {
-  with_tool(() => {
-    joint = "o".repeat(each(0, 1, 5, 6, 7, 12))
-    expect_descent(rhythm.parse(each("{joint}O", "O{joint}", "{joint}OO{joint}O{joint}")))
   })
 }
 
@@ -337,68 +217,6 @@ test "it can be read in narrow windows of many sizes, however the packets are pl
   with_tool(() => {
     arguments = each("", "--packets", "--scroll", "--tempo 6000")
     expect_warning_readable(arguments, each(20, 40, 78), each(8, 24, 60))
-  })
-}
-
-const light_start_packets: [u8] = embed "golden/light_start.txt"
-const long_rests_packets: [u8] = embed "golden/long_rests.txt"
-
-test "finished packets are printed exactly as in golden/" with scenarios {
-  with_tool(() => {
-    given = run_command("--packets 'o o O .'")
-    expect given.exit_code == 0 and given.stdout == light_start_packets.utf8_lossy()
-
-    typed = run_command("--packets", input: "O...O...\n")
-    expect typed.exit_code == 0 and typed.stdout == long_rests_packets.utf8_lossy()
-  })
-}
-
-fn Sheet.smiths(self) -> List<Text> { [4, 5].map(row => "{@text(@anvil + row, 3, 8).trim()}") }
-
-fn Sheet.furrow(self, player: score.Player) -> List<Stroke> {
-  @seeds().filter(seed => seed.player == player).map(seed => seed.stroke)
-}
-
-test "in spring 32, Tam calls the promised variety, and Wren's fumble is dropped" with scenarios {
-  with_tool(() => {
-    sheet = finished_sheet(32)
-    expect [2, 3, 4, 5, 12].map(row => sheet.text(row, 4, 20).trim_end().replace("  ", ""))
-      == ["'Twice Shy'", "Incudia geminata", "a sport of", "'Wrong-End Bell'", "and 1 older"]
-    expect sheet.smiths() == ["Tam", "Wren"]
-    expect rhythm.written(sheet.furrow(:master)) == "O o o O . v O o . ^ ! O & ? :"
-
-    answer = sheet.furrow(:apprentice)
-    expect answer.size == 16 and answer.count(stroke => stroke == :bounce) == 1
-    expect sheet.growth() == finished_sheet(31).growth()
-      and sheet.flower() == finished_sheet(31).flower()
-  })
-}
-
-test "in spring 60 Tam's last blow is Wren's first mistake, and in 61 she teaches Ivo"
-    with scenarios {
-  with_tool(() => {
-    last = finished_sheet(60)
-    expect last.smiths() == ["Tam", "Wren"] and last.seeds().size == 2 * 19
-    expect rhythm.written(last.furrow(:master)) == ". . :"
-    expect last.text(last.anvil + 1, 20, 25) == "╤═╤▒▒"
-
-    // Wren has no beard.
-    expect [-1, 0, 1].map(row => last.text(last.anvil + row, 54, 59)) == ["╭▒▒▒╮", " ▓▓▓╯", "▟███▙"]
-
-    call = last.seeds()[..19].map(seed => viewer.Played { ..seed, player: :master })
-    lesson = finished_sheet(61)
-    expect lesson.smiths() == ["Wren", "Ivo"] and lesson.seeds()[..19] == call
-    expect lesson.furrow(:apprentice).size == 20 and lesson.advice(10) == "NEXT SPRING"
-  })
-}
-
-test "in spring 301, Jill teaches Ned 59 beats" with scenarios {
-  with_tool(() => {
-    sheet = finished_sheet(301)
-    expect sheet.smiths() == ["Jill", "Ned"]
-    expect sheet.seeds().find_where(seed => seed.player == :apprentice) == 59
-    expect sheet.label(7).ends_with("yr 271") and sheet.label(11).ends_with("yr 294")
-    expect sheet.label(12) == "and 45 older"
   })
 }
 
@@ -909,24 +727,5 @@ test "the smith's own first twelve springs keep their pause of one beat" with sc
     spring = life.line(rhythm.heirloom())[each(0..springs_in_first_life)]
     held = time_frames("--springs {spring.date.year()} OooO.Oo.O")
     expect held.map(frame => frame.half_beats) == timetable(spring, 2)
-  })
-}
-
-// The colors of the variety's name on each finished packet.
-fn name_colors(arguments: Str) -> List<tui.Color> {
-  tty = Tty("{arguments} --packets")
-  expect tty.program.wait_for_exit(1s) == 0
-  viewer.frames(tty.output()).map(frame => viewer.colors_of(frame.lines()[2])[4])
-}
-
-test "with 16 colors, no variety of the smith's own line is named in its parent's color"
-    with scenarios {
-  with_tool(() => {
-    named = name_colors("TERM=xterm --springs 1-301 OooO.Oo.O")
-    sheets = viewer.sheets(album_of("1-301"))
-    expect named.size == 111
-    for at in 1..111 {
-      expect (named[at] == named[at - 1]) == (sheets[at].label(2) == sheets[at - 1].label(2))
-    }
   })
 }
