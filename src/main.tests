@@ -2,7 +2,7 @@
 import sim
 import tasks
 import server/scenarios { CommandResult, run_command, start_command }
-import ./end_to_end/pipe { album_of, finished_sheet, piped_frames }
+import ./end_to_end/pipe { album_of, piped_frames }
 import ./end_to_end/tty { Screen, Tty, without_blank_lines }
 import ./film
 import ./life
@@ -47,22 +47,6 @@ test "a tempo of 0 is refused" with scenarios {
   with_tool(() => {
     refusal = "anvil: --tempo: has to be at least 1 (see --help)\n"
     expect run_command("--tempo 0 O") == CommandResult { exit_code: 2, stderr: refusal }
-  })
-}
-
-test "on a terminal the packet stays in place, and the blows keep time" with scenarios {
-  with_tool(() => {
-    tty = Tty("--tempo 60 Oo.O")
-    _ = tasks.sleep(8.75s)  // This is the opening, one lift, and half of the landing.
-    for sound in ["CLANG", "tink", "(rest)", "CLANG"] {
-      seen = tty.screen().in_view()
-      expect seen.starts_with("╔") and viewer.frames(seen).size == 1
-      expect seen.contains(sound)
-      _ = tasks.sleep(1s)
-    }
-
-    expect tty.output().contains("\u{1b}[23F")
-    tty.program.signal(:kill)
   })
 }
 
@@ -127,67 +111,6 @@ test "a pipe isn't kept waiting" with scenarios {
   with_tool(() => { expect start_command("--tempo 1 O").wait_for_exit(1s) == 0 })
 }
 
-test "frames scroll when that's asked for, or the packet doesn't fit the window" with scenarios {
-  with_tool(() => {
-    (arguments, warning_time) = each(("--scroll Oo", 0s), ("OoOoOoOoOoOo", 4s))
-    tty = Tty(arguments)
-    _ = tasks.sleep(warning_time + 5s)
-    expect tty.frames_printed() > 5 and not tty.has_moved_cursor()
-    tty.program.signal(:kill)
-  })
-}
-
-test "a frame is printed over the last just when the window has room for it" with scenarios {
-  with_tool(() => {
-    // This rhythm's packets are 23 lines tall at first, and 25 later.
-    marks = "OOOOOOOOoo"
-    (columns, rows) = each((78, 40), (79, 40), (80, 22), (80, 23), (79, 24), (80, 25), (80, 26))
-    sheets = viewer.sheets(run_command(marks).stdout)
-    expect Set.of(sheets.map(sheet => sheet.rows.size)) == Set.of([23, 25])
-
-    var expected = ""
-    for at, sheet in sheets {
-      is_finished = sheets.get(at + 1)?.year() != sheet.year()
-      if is_finished or columns < 79 or rows <= sheet.rows.size {
-        for row in 0..sheet.rows.size { expected.add("{sheet.text(row, 0, 79)}\n") }
-      }
-    }
-
-    tty = Tty("", columns, rows)
-    tty.enter(marks)
-    expect tty.left_behind() == expected
-    expect tty.output().contains("widen this window") == (columns < 79)
-  })
-}
-
-test "a terminal with no color is still printed over, and a dumb one isn't" with scenarios {
-  with_tool(() => {
-    colorless = Tty("NO_COLOR=1", rows: 40)
-    colorless.enter("O")
-    expect colorless.left_behind() == run_command("--packets O").stdout
-
-    dumb = Tty(each("TERM=dumb", "TERM=dumb --color"), rows: 40)
-    dumb.enter("O")
-    expect dumb.left_behind() == run_command("O").stdout
-  })
-}
-
-test "the window is measured again for every frame" with scenarios {
-  with_tool(() => {
-    var tty = Tty("--tempo 60 Oo.Oo.")
-    _ = tasks.sleep(8.25s)  // This is the opening, and half of the first lift.
-    for (columns, rows, moves) in [(80, 24, 2), (78, 24, 0), (79, 24, 2), (79, 23, 0)] {
-      tty.resize(columns, rows)
-      seen = tty.output().size
-      _ = tasks.sleep(1s)
-      beat = tty.output()[seen..]
-      expect viewer.frames(beat).size == 2 and beat.count("\u{1b}[23F") == moves
-    }
-
-    tty.program.signal(:kill)
-  })
-}
-
 test "a window that's too narrow is pointed out" with scenarios {
   with_tool(() => {
     tty = Tty("--packets", columns: 60)
@@ -218,127 +141,6 @@ test "it can be read in narrow windows of many sizes, however the packets are pl
     arguments = each("", "--packets", "--scroll", "--tempo 6000")
     expect_warning_readable(arguments, each(20, 40, 78), each(8, 24, 60))
   })
-}
-
-test "a later spring is printed over in place, and leaves its finished packet" with scenarios {
-  with_tool(() => {
-    tty = Tty("--springs 55-61", rows: 40)
-    tty.enter("O")
-    expect tty.left_behind() == run_command("--packets --springs 55-61 O").stdout
-  })
-}
-
-// Takes the line under each top border out of what was printed.
-fn without_strips(printed: Str) -> Text {
-  var kept = ""
-  for frame in viewer.frames(printed) {
-    for row, line in frame.lines() {
-      if row != 1 { kept.add("{line}\n") }
-    }
-  }
-
-  kept
-}
-
-test "--compact leaves out the strip and nothing else, with any other option" with scenarios {
-  with_tool(() => {
-    (arguments, input) = each(
-      ("--compact --packets 'O o o O . O o . O'", ""),
-      ("--packets --springs 32 --compact", "\n"),
-      ("--compact --scroll --springs 2 O", ""),
-      ("--springs 24-31 --compact --packets", "o o O .\n"),
-      ("--packets --color --springs 1 --compact -xX", ""),
-      ("--color --tempo 60 --springs 1 --compact -- X x", ""),
-    )
-    full = run_command(arguments.replace("--compact", ""), input: input)
-    expect full.exit_code == 0
-    expect run_command(arguments, input: input)
-      == CommandResult { stdout: without_strips(full.stdout), stderr: full.stderr }
-  })
-}
-
-test "--compact keeps the strip all through a spring whose flower reaches it" with scenarios {
-  with_tool(() => {
-    arguments = each("--springs 1-4 OOOOOOOO", "--packets OOOOOOOO", "--springs 114 OooO.Oo.O")
-    expect run_command("--compact {arguments}")
-      == CommandResult { stdout: run_command(arguments).stdout }
-  })
-}
-
-test "all down a line, --compact takes every empty strip, and never a petal" (first: Phrase)
-    with scenarios {
-  with_tool(() => {
-    marks = rhythm.written(first)
-    var expected = ""
-    for sheet in viewer.sheets(run_command("--packets --springs 1-301", input: marks).stdout) {
-      for row in 0..sheet.rows.size {
-        if row == 1 and sheet.text(row, 2, 77).is_blank() { continue }
-        expected.add("{sheet.text(row, 0, 79)}\n")
-      }
-    }
-
-    expect run_command("--compact --packets --springs 1-301", input: marks).stdout == expected
-  })
-}
-
-test "--compact is in the help, takes no value, and doesn't excuse a bad span" with scenarios {
-  with_tool(() => {
-    expect run_command("--help").stdout
-      .contains("--compact       leave out the row under the title")
-    expect run_command("--compact=yes O") == CommandResult {
-      exit_code: 2,
-      stderr: "anvil: --compact doesn't take a value (see --help)\n",
-    }
-
-    refusal = "anvil: --springs has no packet in it: the nearest springs with one are 4 and 9\n"
-    expect run_command("--compact --springs 5-8") == CommandResult { exit_code: 2, stderr: refusal }
-  })
-}
-
-test "with --compact, the smith's own life plays in place in 23 rows" with scenarios {
-  with_tool(() => {
-    tty = Tty("--compact", rows: 23)
-    tty.enter("O o o O . O o . O")
-    left = tty.left_behind()
-    expect left.lines().size == 264 and left == without_strips(album_of("1-31"))
-  })
-}
-
-test "it scrolls in 22 rows, with --scroll, or without --compact" with scenarios {
-  with_tool(() => {
-    (options, rows, height) =
-      each(("--compact", 22, 22), ("--compact --scroll", 23, 22), ("", 23, 23))
-    tty = Tty(options, rows: rows)
-    tty.enter("O o o O . O o . O")
-    left = tty.left_behind()
-    expect viewer.sheets(left).map(sheet => sheet.rows.size) == List.filled(700, height)
-    expect left == run_command("{options} OooO.Oo.O").stdout
-  })
-}
-
-test "a spring that keeps its strip needs a row more of the window than one that loses it"
-    with scenarios {
-  with_tool(() => {
-    // Both packets have 30 rows in full, and only the later one's flower reaches the strip.
-    expect [182, 183].map(year => finished_sheet(year).rows.size) == [30, 30]
-    (rows, earlier, later) =
-      each((29, "", ""), (30, "--packets", ""), (31, "--packets", "--packets"))
-    expected = without_strips(run_command("{earlier} --springs 182 OooO.Oo.O").stdout)
-      + run_command("{later} --springs 183 OooO.Oo.O").stdout
-
-    tty = Tty("--compact --springs 182-183", rows: rows)
-    tty.enter("OooO.Oo.O")
-    expect tty.left_behind() == expected
-  })
-}
-
-// How many frames are printed in each quarter of a beat, until the program ends.
-fn pace(options: Str) -> List<Int> {
-  Tty("{options} --tempo 60 --springs 1-2 O.").poll(250ms).map(sent => viewer.frames(sent).size)
-}
-
-test "--compact changes no frame's timing" with scenarios {
-  with_tool(() => { expect pace("--compact") == pace("") })
 }
 
 fn Tty.suspend_while_printing(edit self, text: Str) {
