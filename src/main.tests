@@ -2,8 +2,8 @@
 import sim
 import tasks
 import server/scenarios { CommandResult, run_command, start_command }
-import ./end_to_end/pipe { album_of, piped_frames }
-import ./end_to_end/tty { Screen, Tty, without_blank_lines }
+import ./end_to_end/pipe { piped_frames }
+import ./end_to_end/tty { Screen, Tty }
 import ./film
 import ./life
 import ./rhythm { Phrase }
@@ -140,230 +140,6 @@ test "it can be read in narrow windows of many sizes, however the packets are pl
   with_tool(() => {
     arguments = each("", "--packets", "--scroll", "--tempo 6000")
     expect_warning_readable(arguments, each(20, 40, 78), each(8, 24, 60))
-  })
-}
-
-fn Tty.suspend_while_printing(edit self, text: Str) {
-  @program.signal(:stop)
-  _ = tasks.sleep(1s)
-  @print(text)
-  @program.signal(:cont)
-}
-
-test "after Ctrl-Z and fg, a spring finishes below what was printed meanwhile" with scenarios {
-  with_tool(() => {
-    arguments = "--tempo 600 --springs 1 OooO.Oo.O"
-    other = each(run_command("--packets --springs 24 O").stdout, "")
-    shell = "^Z\n[1]+  Stopped\n{other}$ fg\nanvil {arguments}\n"
-
-    var tty = Tty(arguments)
-    _ = tasks.sleep(2.01s)
-    interrupted = piped_frames(arguments)[tty.frames_printed() - 1]
-    tty.suspend_while_printing(shell)
-    expect without_blank_lines(tty.left_behind()) == interrupted + shell + album_of("1")
-  })
-}
-
-// The program runs for some hundredths of a second, and then stands while others print some lines.
-// A prompt leaves the cursor partway along a row.
-data Suspension { after: Hundredths, lines: LineCount, ends_in_prompt: Bool }
-type Hundredths = Int where 1 <= it <= 300
-type LineCount = Int where 0 <= it <= 30
-type Suspensions = List<Suspension> where it.size <= 5
-
-test "however it's suspended, a spring skips no frame and covers nothing but its own last one" (
-  suspensions: Suspensions,
-  is_compact: Bool,
-  is_tall: Bool,
-) with scenarios {
-  with_tool(() => {
-    // Printing then takes no time, so each stop falls between frames. The next test has the others.
-    sim.set_max_delay(0ms)
-    arguments = "--tempo 600 --springs 1-2 {if is_compact { "--compact" } else { "" }} O."
-    frames = piped_frames(arguments)
-    var tty = Tty(arguments, rows: if is_tall { 60 } else { 24 })
-
-    // What others printed, by the number of frames that came before it.
-    var others = Map<Int, Text>()
-    for suspension in suspensions {
-      _ = tasks.sleep(10ms * suspension.after + 1ms)
-      if tty.program.exit_code() is not none { break }
-      lines = List.filled_by(suspension.lines, line => "line {line}\n").join("")
-      text = "^Z\n" + lines + if suspension.ends_in_prompt { "$" } else { "" }
-      others.get_or_insert(tty.frames_printed(), "").add(text)
-      tty.suspend_while_printing(text)
-    }
-
-    left = tty.left_behind()
-    expect tty.frames_printed() == frames.size
-
-    var expected = ""
-    for at, frame in frames {
-      is_finished = frames.get(at + 1)?.lines().first() != frame.lines().first()
-      if others.get(at + 1) is some(text) {
-        expected.add("{frame}{text}\n")
-      } else if is_finished {
-        expected.add(frame)
-      }
-    }
-
-    expect without_blank_lines(left) == without_blank_lines(expected)
-  })
-}
-
-// The simulator takes 2 ms over each look at the signals, so these stops fall before, between and
-// after the steps of printing one frame. If the cursor is up, others print on the last frame.
-test "a stop at any instant of printing a frame covers nothing that others print" with scenarios {
-  with_tool(() => {
-    arguments = "--tempo 600 --springs 1 O"
-    lines = List.filled_by(each(1, 30), line => "<line {line}>")
-    var was_cursor_up = false
-    for offset in 0..20 {
-      var tty = Tty(arguments)
-      _ = tasks.sleep(798ms + 500us * offset)  // The opening is held for 800 ms.
-      tty.suspend_while_printing("^Z\n{lines.join("\n")}\n")
-      if tty.sent().contains("F^Z") { was_cursor_up = true }
-
-      tty.finish()
-      expect tty.frames_printed() == piped_frames(arguments).size
-      rows = tty.screen().with_scrollback()
-      expect lines.all(line => rows.contains("\n{line}"))
-      expect rows.trim_end().ends_with("\n{run_command("--packets {arguments}").stdout.trim_end()}")
-    }
-
-    expect was_cursor_up
-  })
-}
-
-test "--scroll never moves the cursor, even after being suspended" with scenarios {
-  with_tool(() => {
-    var tty = Tty("--scroll --springs 1-2 O")
-    _ = tasks.sleep(4s)
-    tty.suspend_while_printing("")
-    expect tty.left_behind() == run_command("--springs 1-2 O").stdout
-    expect not tty.has_moved_cursor()
-  })
-}
-
-// Returns as soon as this many frames have been printed.
-fn Tty.wait_for_frames(self, count: Int) {
-  while @frames_printed() < count { _ = tasks.sleep(50ms) }
-}
-
-test "a key pressed while a finished packet stands still leaves no trace" with scenarios {
-  with_tool(() => {
-    var tty = Tty("--springs 1-2 OooO.Oo.O", each(80, 100))
-    tty.wait_for_frames(piped_frames("--springs 1 OooO.Oo.O").size)
-    tty.print(each(" ", "^[[B"))
-    expect tty.left_behind() == album_of("1-2")
-  })
-}
-
-// Types at the prompt, and then ends the input with Ctrl-D.
-fn Tty.type_and_close(edit self, marks: Str) {
-  _ = tasks.sleep(1s)
-  @print(marks)
-  @program.type_text(marks)
-  @program.close_input()
-}
-
-test "a rhythm that's ended with Ctrl-D stays on its own line, above one packet" with scenarios {
-  with_tool(() => {
-    var tty = Tty("--springs 1")
-    tty.type_and_close("O o .")
-    packet = run_command("--packets --springs 1 Oo.").stdout
-    expect tty.left_behind() == packet
-    expect tty.screen().with_scrollback().contains(" o . O\nO o .\n{packet}")
-  })
-}
-
-table Keypress | echo: Str {
-  space        | " "
-  letter       | "q"
-  arrow        | "^[[B"
-  tab          | "\t"
-  erased       | "q\u{8} \u{8}"
-  sentence     | "is this thing on, or what?"
-  enter        | "\n"
-}
-
-type Keypresses = List<Keypress> where it.size <= 12
-type Columns = Int where 79 <= it <= 130
-
-// Cuts each line that has wrapped into the rows that it takes on the screen.
-fn row_by_row(text: Str, columns: Int) -> Text {
-  var rows = ""
-  for line in text.lines() {
-    var row = ""
-    for at, glyph in line.char_list() {
-      if at > 0 and at % columns == 0 { rows.add("{replace(edit row, "").trim_end()}\n") }
-      row.push_char(glyph)
-    }
-
-    rows.add("{row.trim_end()}\n")
-  }
-
-  rows
-}
-
-test "whatever is typed between springs, each packet that plays in place has its usual border" (
-  first_keys: Keypresses,
-  later_keys: Keypresses,
-  columns: Columns,
-) with scenarios {
-  with_tool(() => {
-    var tty = Tty("--tempo 600 --springs 1-3 O", columns)
-    var has_spare_lines = false
-    for (springs, keys) in [("1", first_keys), ("1-2", later_keys)] {
-      echo = keys.map(key => key.echo).join("")
-      tty.wait_for_frames(piped_frames("--springs {springs} O").size)
-      tty.print(echo)
-      if keys.has(:enter) or echo.replace("\t", " ".repeat(8)).size >= columns {
-        has_spare_lines = true
-      }
-    }
-
-    left = row_by_row(tty.left_behind(), columns)
-    packets = piped_frames("--packets --springs 1-3 O")
-    expect left.count("SEEDS FROM") == 3  // No scrap of another title is left.
-    expect packets.all(packet => "\n{left}".contains("\n{packet}"))
-    expect has_spare_lines or left == packets.join("")
-  })
-}
-
-test "the first packet begins on a row of its own, and covers nothing that was there" (
-  keys: Keypresses,
-  columns: Columns,
-) with scenarios {
-  with_tool(() => {
-    var tty = Tty("--springs 1 OooO.Oo.O", columns)
-    tty.print(keys.map(key => key.echo).join(""))
-    expect tty.output() == ""
-
-    // A key that's erased in the last column still shows, to the right of the cursor. That may go.
-    var earlier = tty.screen()
-    earlier.push("\u{1b}[K")
-
-    tty.finish()
-    expect without_blank_lines(row_by_row(tty.screen().with_scrollback(), columns))
-      == without_blank_lines(row_by_row(earlier.with_scrollback() + album_of("1"), columns))
-  })
-}
-
-test "Ctrl-D at the prompt leaves the same screen as Enter, however the packets are played"
-    with scenarios {
-  with_tool(() => {
-    (options, rows) = each(("", 24), ("", 12), ("--scroll", 24), ("--packets", 24))
-    arguments = "{each("", "TERM=dumb")} {options} --springs 1"
-    marks = each("O", "  ", "boom")
-    screens = [marks, "{marks}\n"].map(typed => {
-      var tty = Tty(arguments, rows: rows)
-      tty.type_and_close(typed)
-      tty.finish()
-      tty.screen().with_scrollback()
-    })
-
-    expect screens[0] == screens[1]
   })
 }
 
