@@ -5,12 +5,8 @@ import ./catalog
 import ./gesture { Pose }
 import ./life { Chapter, Date }
 import ./rhythm { Phrase, Stroke }
-import ./samples { ShortPhrase, springs_in_first_life, springs_in_two_lives }
+import ./samples { ShortPhrase, packet_on, springs_in_first_life, springs_in_two_lives }
 import ./viewer { Played }
-
-fn packet_on(first: Phrase, date: Date) -> Packet {
-  packet.packets(life.line(first).filter(spring => spring.date == date))[0]
-}
 
 // A packet of the first life.
 fn packet_for(first: Phrase, chapter: Chapter) -> Packet {

@@ -5,12 +5,13 @@ import ./packet
 import ./projector
 import ./rhythm
 import ./span { Span }
+import ./timing
 
 // An old smith and her apprentice trade hammer rhythms that grow into iron flowers.
 data Options {
   rhythm: List<Text>,               // the first rhythm: O is heavy, o is light and . is a rest
   springs: Span = span.first_life,  // the springs to play, from 1 to 301, as in 24 or 5-61
-  tempo: projector.Tempo = 150,     // beats a minute
+  tempo: timing.Tempo = 150,        // beats a minute
   packets: Bool,                    // print only each spring's finished packet
   scroll: Bool,                     // print each frame below the last, and never move the cursor
   compact: Bool,                    // leave out the row under the title, unless a flower needs it

@@ -3,55 +3,10 @@ import colors
 import sockets { SignalQueue }
 import terminal
 import ./film { Frame }
-import ./gesture
 import ./packet { Packet }
-
-pub type Tempo = Int where it >= 1, "has to be at least 1"
+import ./timing { Tempo }
 
 pub data Settings { tempo: Tempo, scrolls: Bool, is_compact: Bool, forces_color: Bool }
-
-// Both halves of every beat, played or rested, last equally long. The other frames are held for
-// long enough to read them.
-fn half_beats(frame: Frame, pause: Int) -> Int {
-  match frame {
-    :playing(_, _) => 1
-    :breathing => pause
-    :blooming(_) => 2
-    :wilting => 10
-    :pondering => 12
-    :opening => 16
-    :finished => 30
-  }
-}
-
-fn hold(frame: Frame, pause: Int, tempo: Tempo) -> Duration {
-  30s * half_beats(frame, pause) / tempo
-}
-
-// These are in half beats.
-const usual_pause = 2
-const time_to_read_miss = 12
-
-// The half beats from the landing of one of the call's beats to the start of the answer.
-spec fn time_until_answer(shown: Packet, beat: Int, pause: Int) -> Int {
-  last_landing = film.place_of(shown, shown.spring.call.size - 1, :land)
-  last_landing - film.place_of(shown, beat, :land) + 1 + pause
-}
-
-// The half beats between the call and the answer.
-fn pause_after_call(shown: Packet) -> Int {
-  // It's one beat, or else just enough to leave six from the first missed blow to the answer.
-  claim result >= 2
-  claim if shown.drill.beats.find_where(beat => gesture.is_fill(beat)) is some(missed) {
-    time_until_answer(shown, missed, result) >= 12
-      and (result == 2 or time_until_answer(shown, missed, result) == 12)
-  } else {
-    result == 2
-  }
-
-  told = film.frames_telling_of_miss(shown) else return usual_pause
-  max(usual_pause, time_to_read_miss - told)
-}
 
 fn palette(settings: Settings) -> colors.ColorSupport {
   if settings.forces_color { :ansi256 } else { terminal.palette(:output) }
@@ -139,7 +94,8 @@ fn play(shown: Packet, settings: Settings, continues: SignalQueue, is_first: Boo
 
   claim if is_on_terminal() { Timer.sleep.calls.size == print_frame.calls.size }
 
-  // Each half of a beat is held for half a beat, whatever its stroke and whoever plays it.
+  // Each half of a beat is held for half a beat, whatever its stroke and whoever plays it. That's
+  // half a minute, divided by the beats in one.
   claim before Timer.sleep(time) {
     last frame_text(_, frame, _) returned _
       and if frame is :playing(_, _) { time == 30s / settings.tempo }
@@ -148,7 +104,9 @@ fn play(shown: Packet, settings: Settings, continues: SignalQueue, is_first: Boo
   // The pause after the call is held for all of its half beats.
   claim before Timer.sleep(time) {
     last frame_text(_, frame, _) returned _
-      and if frame == :breathing { time == 30s * pause_after_call(shown) / settings.tempo }
+      and if frame == :breathing {
+        time == 30s * timing.pause_after_call(shown) / settings.tempo
+      }
   }
 
   // The cursor only moves where it may, and only goes back over this spring's last frame.
@@ -165,7 +123,6 @@ fn play(shown: Packet, settings: Settings, continues: SignalQueue, is_first: Boo
 
   is_watched = Terminal.is_terminal(:output)
   height = printed_height(shown, settings)
-  pause = pause_after_call(shown)
   for frame in film.frames(shown) {
     // Drawing can be slow, so it's done before the cursor is placed.
     text = frame_text(shown, frame, settings)
@@ -177,7 +134,7 @@ fn play(shown: Packet, settings: Settings, continues: SignalQueue, is_first: Boo
       print_frame(text, clears_row: false)
     }
 
-    if is_watched { _ = Timer.sleep(hold(frame, pause, settings.tempo)) }
+    if is_watched { _ = Timer.sleep(timing.hold(shown, frame, settings.tempo)) }
   }
 }
 
