@@ -4,6 +4,7 @@ import system
 import ./packet
 import ./projector
 import ./rhythm
+import ./settings { Settings }
 import ./span { Span }
 import ./timing
 
@@ -120,7 +121,7 @@ fn main() -> u8 {
     }
   }
 
-  settings = projector.Settings {
+  settings = Settings {
     tempo: options.tempo,
     scrolls: options.scroll,
     is_compact: options.compact,

@@ -1,26 +1,11 @@
 // Prints frames as whole lines. On a terminal it keeps time, and prints each frame over the last.
-import colors
 import sockets { SignalQueue }
 import terminal
 import ./film { Frame }
 import ./packet { Packet }
-import ./timing { Tempo }
-
-pub data Settings { tempo: Tempo, scrolls: Bool, is_compact: Bool, forces_color: Bool }
-
-fn palette(settings: Settings) -> colors.ColorSupport {
-  if settings.forces_color { :ansi256 } else { terminal.palette(:output) }
-}
-
-// A spring whose flower reaches the strip keeps it from its first frame, so as not to change
-// height.
-fn omits_strip(shown: Packet, settings: Settings) -> Bool {
-  settings.is_compact and shown.has_empty_strip
-}
-
-fn printed_height(shown: Packet, settings: Settings) -> Int {
-  shown.height() - if omits_strip(shown, settings) { 1 } else { 0 }
-}
+import ./printout { frame_text, printed_height, rows_printed }
+import ./settings { Settings }
+import ./timing
 
 data Window { columns: Int, rows: Int }
 
@@ -36,10 +21,6 @@ fn Window.holds(self, height: Int) -> Bool { packet.width <= @columns and height
 
 spec fn is_on_terminal() -> Bool {
   every Terminal.is_terminal(stream) returned answer { stream != :output or answer }
-}
-
-spec fn rows_printed(shown: Packet, settings: Settings) -> Int {
-  if settings.is_compact and shown.has_empty_strip { shown.height() - 1 } else { shown.height() }
 }
 
 // The window holds the whole packet, unwrapped, with a line left for the cursor.
@@ -191,12 +172,6 @@ fn move_cursor(move: Move) {
 
 pub fn print_finished(shown: Packet, settings: Settings) {
   print_frame(frame_text(shown, :finished, settings), clears_row: false)
-}
-
-fn frame_text(shown: Packet, frame: Frame, settings: Settings) -> Text {
-  var lines = film.draw(shown, frame).lines(palette(settings))
-  if omits_strip(shown, settings) { _ = lines.remove(packet.strip_row) }
-  lines.join("\n")
 }
 
 // A frame is printed in one piece, so that it doesn't flicker. Keys are echoed on the cursor's row,
