@@ -7,6 +7,7 @@ import ./rhythm
 import ./settings { Settings }
 import ./span { Span }
 import ./timing
+import ./warnings
 
 // An old smith and her apprentice trade hammer rhythms that grow into iron flowers.
 data Options {
@@ -79,24 +80,6 @@ fn end_typed_line() {
   }
 }
 
-fn warn_of_small_window(rows_wanted: Int?) {
-  is_narrow = Terminal.size(:output) is :ok(columns, _)
-    and Terminal.is_terminal(:output)
-    and columns < packet.width
-  if is_narrow {
-    io.print_error("anvil: a packet is {packet.width} columns wide, so widen this window")
-  }
-
-  if rows_wanted is some(rows) {
-    io.print_error(
-      "anvil: these packets need {rows} rows to play in place, so make this window taller"
-    )
-  }
-
-  // The packets will push the warnings off the top.
-  if is_narrow or rows_wanted is not none { _ = Timer.sleep(4s) }
-}
-
 fn main() -> u8 {
   options = read_options() catch e {
     // Whatever is wrong with a span, even that it's missing, the message gives the limits.
@@ -123,14 +106,15 @@ fn main() -> u8 {
 
   settings = Settings {
     tempo: options.tempo,
+    skips_animation: options.packets,
     scrolls: options.scroll,
     is_compact: options.compact,
     forces_color: options.color,
   }
 
   album = packet.packets(options.springs.springs(first))
-  warn_of_small_window(if options.packets { none } else { projector.rows_wanted(album, settings) })
-  if options.packets {
+  warnings.give(album, settings)
+  if settings.skips_animation {
     for shown in album { projector.print_finished(shown, settings) }
   } else {
     projector.play_all(album, settings)

@@ -6,7 +6,7 @@ import ./packet { Packet }
 import ./printout { frame_text, printed_height, rows_printed }
 import ./settings { Settings }
 import ./timing
-import ./window { Window, rows_needed }
+import ./window { Window }
 
 spec fn is_on_terminal() -> Bool {
   every Terminal.is_terminal(stream) returned answer { stream != :output or answer }
@@ -19,26 +19,6 @@ spec fn may_move_cursor(shown: Packet, settings: Settings) -> Bool {
     and stream == :output
     and columns >= packet.width
     and rows >= rows_printed(shown, settings) + 1
-}
-
-// Returns how tall the window would have to be, if it's too short for a spring to play in place.
-pub fn rows_wanted(album: [Packet], settings: Settings) -> Int? {
-  // That many rows are enough for every packet and the cursor, and no fewer would be.
-  claim if result is some(wanted) {
-    (every shown in album { rows_printed(shown, settings) + 1 <= wanted })
-      and (any shown in album { rows_printed(shown, settings) + 1 == wanted })
-  }
-
-  // They're asked for just when the window was measured, and some packet didn't fit.
-  claim (result is not none)
-    == (last Terminal.size(:output) returned :ok(_, rows)
-      and any shown in album { rows <= rows_printed(shown, settings) })
-  claim if settings.scrolls { result is none }
-
-  if not settings.plays_in_place() { return none }
-  window = try Window.measure()
-  needed = rows_needed(try album.map(shown => printed_height(shown, settings)).max())
-  if needed <= window.rows { none } else { needed }
 }
 
 // The last frame of each spring stays where it is, so that the scrollback becomes an album.
