@@ -80,26 +80,19 @@ fn end_typed_line() {
   }
 }
 
+fn refuse(message: Str) -> u8 { io.report(2, "anvil: {system.unquoted_line(message)}") }
+
 fn main() -> u8 {
   options = read_options() catch e {
-    // Whatever is wrong with a span, even that it's missing, the message gives the limits.
-    if "{e.name}" != "--springs" { return cli.report(e) }
-    return io.report(
-      2,
-      "anvil: --springs takes a year or a rising span from 1 to 301, as in 24 or 5-61",
-    )
+    if "{e.name}" == "--springs" { return refuse(span.Refusal.malformed.message()) }
+    return cli.report(e)
   }
 
-  if options.springs.gap() is some(gap) {
-    return io.report(
-      2,
-      "anvil: --springs has no packet in it: the nearest springs with one are {gap.earlier} and {gap.later}",
-    )
-  }
+  if options.springs.gap() is some(gap) { return refuse(span.Refusal.no_packet(gap).message()) }
 
   first = first_rhythm(options.rhythm) catch e {
     return match e {
-      rhythm.Unplayable(reason) => io.report(2, "anvil: {system.unquoted_line(reason.message())}")
+      rhythm.Unplayable(reason) => refuse(reason.message())
       io.Error(reason) => io.report(2, "anvil: {reason}")
     }
   }

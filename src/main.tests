@@ -14,11 +14,12 @@ test "help is still given, and a mistyped option is still called one" with scena
   })
 }
 
+// The help comes from comments, so this ties its copy of the last year to the real one.
 const usage = """
   usage: anvil [options] [RHYTHM...]
   An old smith and her apprentice trade hammer rhythms that grow into iron flowers.
     RHYTHM          the first rhythm: O is heavy, o is light and . is a rest
-    --springs SPAN  the springs to play, from 1 to 301, as in 24 or 5-61 (1-31 by default)
+    --springs SPAN  the springs to play, from 1 to {span.last_year}, as in 24 or 5-61 (1-31 by default)
     --tempo N       beats a minute (150 by default)
     --packets       print only each spring's finished packet
     --scroll        print each frame below the last, and never move the cursor

@@ -2,7 +2,8 @@
 import ./life { Spring }
 import ./rhythm { Phrase }
 
-pub type Year = Int where 1 <= it <= 301
+pub const last_year = 301
+pub type Year = Int where 1 <= it <= last_year
 
 // Both ends are included.
 pub data Span { from: Year, to: Year } where from <= to
@@ -35,6 +36,16 @@ pub fn Span.gap(self) -> Gap? {
   Gap {
     earlier: years.last_where(year => year < @from) else panic("the first year has a packet"),
     later: years.first_where(year => year > @to) else panic("the last year has a packet"),
+  }
+}
+
+pub type Refusal = malformed | no_packet(Gap)
+
+pub fn Refusal.message(self) -> Text {
+  match self {
+    // Whatever is wrong with its form, even that it's missing, the message gives the limits.
+    :malformed => "--springs takes a year or a rising span from 1 to {last_year}, as in 24 or 5-61"
+    :no_packet(gap) => "--springs has no packet in it: the nearest springs with one are {gap.earlier} and {gap.later}"
   }
 }
 
