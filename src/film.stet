@@ -1,14 +1,8 @@
-// One spring as a run of frames: what order they come in, and what each one shows.
-import ./canvas { Canvas, Ink }
-import ./flower { Flower, Fullness }
-import ./gesture { Cue, Face, Phase }
+// One spring as a run of frames: what order they come in, and how much has been played by each.
+import ./flower { Fullness }
+import ./gesture { Phase }
 import ./packet { Packet }
-import ./people
-import ./plant
-import ./scenery
-import ./score { Beat, Player }
-import ./smiths
-import ./story
+import ./score { Beat }
 
 pub type Frame =
   | opening
@@ -115,7 +109,7 @@ proof fn passes_are_counted(packet: Packet) {
 }
 
 // Returns the beats that have landed by this frame, including one that lands in it.
-fn landed(packet: Packet, frame: Frame) -> [Beat] {
+pub fn landed(packet: Packet, frame: Frame) -> [Beat] {
   claim result == packet.drill.beats[..result.size]
   claim result.size == if frame is :playing(at, :land) { at + 1 } else { seeds_sown(packet, frame) }
 
@@ -147,120 +141,4 @@ pub spec fn seeds_sown(packet: Packet, frame: Frame) -> Int {
     :pondering => packet.spring.call.size + packet.spring.fumbled().size
     :wilting | :blooming(_) | :finished => beats.size
   }
-}
-
-pub fn draw(packet: Packet, frame: Frame) -> Canvas {
-  // The drill shows the score so far, and nothing is drawn over its seeds.
-  claim packet.drill.is_shown(result, packet.drill_corner(), seeds_sown(packet, frame))
-
-  date = packet.spring.date
-  played = landed(packet, frame)
-  cue: Cue? = if frame is :playing(at, phase) {
-    Cue { beat: packet.drill.beats[at], phase }
-  } else {
-    none
-  }
-
-  var canvas = packet.blank()
-  scenery.draw(edit canvas, packet.floor(), date, played.size)
-  smiths.draw_behind(edit canvas, packet.floor(), date, cue, faces(packet, frame, played))
-  draw_plant(edit canvas, packet, frame, played)
-  smiths.draw_in_front(edit canvas, packet.floor(), cue)
-  canvas.write_centered(packet.caption_center(), caption(packet, frame, played), :paper)
-  if frame == :finished { packet.draw_next_variety(edit canvas) }
-
-  names = Player.all.map(player => "{people.playing(date, player).title}")
-  if frame is :playing(at, :land) and played[at].stroke != :rest {
-    packet.drill.draw(edit canvas, packet.drill_corner(), names, at)
-    packet.drill.draw_falling(edit canvas, packet.drill_corner(), at)
-  } else {
-    packet.drill.draw(edit canvas, packet.drill_corner(), names, played.size)
-  }
-
-  canvas
-}
-
-// The call raises the plant red hot, and the answer tempers it a part at a time.
-fn draw_plant(edit canvas: Canvas, packet: Packet, frame: Frame, played: [Beat]) {
-  spring = packet.spring
-  if frame is :blooming(_) | :finished {
-    grown = plant.grow(spring.saved())
-    grown.draw(edit canvas, packet.root(), grown.tempered())
-    bloom = if frame is :blooming(fullness) {
-      Flower { ..grown.flower, fullness, ink: :white_hot }
-    } else {
-      grown.flower
-    }
-
-    bloom.draw(edit canvas, packet.root().moved(0, -grown.top))
-    return
-  }
-
-  // The answer's plant is the call's with one more shoot, so it serves for both.
-  grown = plant.grow(spring.answer())
-  var inks = List<Ink?>.filled(grown.parts.size, none)
-  for order, beat in played {
-    // A blow's heat fades over the frames that follow it.
-    age = if frame is :playing(at, phase) { 2 * (at - order) + Int(phase) - 1 } else { glow.size }
-    is_past_fumble = beat.pass == :call and spring.fumble is some(slip) and beat.at >= slip.at
-    cooled = if beat.pass == :call { Ink.red_hot } else { plant.temper(beat.stroke) }
-    inks[if is_past_fumble { beat.at + 1 } else { beat.at }] = glow.get(age) else cooled
-  }
-
-  if spring.fumble is some(slip) and frame is :pondering | :wilting {
-    inks[slip.at] = if frame == :wilting { Ink.ash } else { Ink.white_hot }
-  }
-
-  grown.draw(edit canvas, packet.root(), inks)
-}
-
-const glow: List<Ink> = [:white_hot, :yellow_hot, :orange_hot]
-
-// How many of the call's frames tell of a missed blow. That caption comes as the first fill lands,
-// and stays until the answer begins.
-pub fn frames_telling_of_miss(packet: Packet) -> Int? {
-  first_fill = try packet.drill.beats.find_where(beat => gesture.is_fill(beat))
-  2 * (packet.spring.call.size - first_fill) - 1
-}
-
-fn has_fumbled(packet: Packet, played: [Beat]) -> Bool {
-  packet.spring.fumble is some(slip)
-    and played.any(beat => beat.pass == :answer and beat.at == slip.at)
-}
-
-fn is_judged(packet: Packet, frame: Frame) -> Bool {
-  match frame {
-    :opening | :breathing | :pondering => false
-    :playing(at, _) => packet.drill.beats[at].pass == :echo
-    :wilting | :blooming(_) | :finished => true
-  }
-}
-
-// The master's, and then the apprentice's.
-fn faces(packet: Packet, frame: Frame, played: [Beat]) -> List<Face> {
-  if is_judged(packet, frame) {
-    return if packet.spring.date.chapter.outcome == :dropped {
-      [:stern, :calm]
-    } else {
-      [:glad, :glad]
-    }
-  }
-
-  if frame == :pondering { return [:stern, :wincing] }
-  if has_fumbled(packet, played) { [:startled, :startled] } else { [:calm, :calm] }
-}
-
-fn caption(packet: Packet, frame: Frame, played: [Beat]) -> Text {
-  date = packet.spring.date
-  if frame == :opening { return story.opening(date) }
-  if is_judged(packet, frame) { return story.verdict(date) }
-  if packet.spring.fumble is some(slip) and has_fumbled(packet, played) {
-    return story.fumbling(people.playing(date, :apprentice).title, slip.stroke)
-  }
-
-  if frame is :playing(at, _) and packet.drill.beats[at].pass == :answer {
-    return story.answering(date)
-  }
-
-  if played.any(beat => gesture.is_fill(beat)) { story.filling(date) } else { story.calling(date) }
 }

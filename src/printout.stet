@@ -1,12 +1,13 @@
 // A frame as the lines of text that are printed.
 import colors
 import terminal
+import ./drawing
 import ./film { Frame }
 import ./packet { Packet }
 import ./settings { Settings }
 
 pub fn frame_text(shown: Packet, frame: Frame, settings: Settings) -> Text {
-  var lines = film.draw(shown, frame).lines(palette(settings))
+  var lines = drawing.draw(shown, frame).lines(palette(settings))
   if omits_strip(shown, settings) { _ = lines.remove(packet.strip_row) }
   lines.join("\n")
 }

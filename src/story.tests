@@ -44,3 +44,8 @@ test "nothing is said of a woman's beard or chin" {
     expect told(date).all(line => not line.contains("beard") and not line.contains(" chin"))
   }
 }
+
+test "every line of the story fits between the borders" {
+  expect told(each(life.dates)).all(line => line.char_count() <= 73)
+  expect Stroke.all.all(stroke => not stroke.is_odd or fumbling("Wren", stroke).size <= 73)
+}

@@ -2,6 +2,7 @@
 import ./film { Frame }
 import ./gesture
 import ./packet { Packet }
+import ./staging
 
 // In beats a minute.
 pub type Tempo = Int where it >= 1, "has to be at least 1"
@@ -46,6 +47,6 @@ pub fn pause_after_call(shown: Packet) -> Int {
     result == 2
   }
 
-  told = film.frames_telling_of_miss(shown) else return usual_pause
+  told = staging.frames_telling_of_miss(shown) else return usual_pause
   max(usual_pause, time_to_read_miss - told)
 }

@@ -2,6 +2,7 @@ import colors { ColorSupport }
 import extra/tui
 import ./canvas { Point, Side }
 import ./catalog
+import ./film { frames, landed }
 import ./gesture { Pose }
 import ./life { Chapter, Date }
 import ./rhythm { Phrase, Stroke }
@@ -315,7 +316,7 @@ fn expect_panels_seen(album: [Packet], at: Int, frame: Frame, seen: Canvas) {
   }
 
   expect sheet.text(sheet.rows.size - 2, 2, 77).trim()
-    == caption(shown, frame, landed(shown, frame))
+    == staging.caption(shown, frame, landed(shown, frame))
   names = smiths_in_turn[(year - 1) / 30..]
   for row in 0..sheet.rows.size - 2 - (sheet.anvil + 4) {
     expect sheet.text(sheet.anvil + 4 + row, 3, 8) == names[row % 2].pad_end(5)
@@ -466,17 +467,4 @@ test "each kept mistake changes the color of the flower and then of the name, on
       if at > 0 { expect seen[at].name == seen[at - 1].flower }
     }
   }
-}
-
-test "every line of the story fits between the borders" {
-  date = each(life.dates)
-  told = [
-    story.opening(date),
-    story.calling(date),
-    story.filling(date),
-    story.answering(date),
-    story.verdict(date),
-  ]
-  expect told.all(line => line.char_count() <= 73)
-  expect Stroke.all.all(stroke => not stroke.is_odd or story.fumbling("Wren", stroke).size <= 73)
 }
