@@ -62,11 +62,9 @@ fn draw_plant(edit canvas: Canvas, packet: Packet, frame: Frame, played: [Beat])
   grown = plant.grow(spring.answer())
   var inks = List<Ink?>.filled(grown.parts.size, none)
   for order, beat in played {
-    // A blow's heat fades over the frames that follow it.
-    age = if frame is :playing(at, phase) { 2 * (at - order) + Int(phase) - 1 } else { glow.size }
     is_past_fumble = beat.pass == :call and spring.fumble is some(slip) and beat.at >= slip.at
     cooled = if beat.pass == :call { Ink.red_hot } else { plant.temper(beat.stroke) }
-    inks[if is_past_fumble { beat.at + 1 } else { beat.at }] = glow.get(age) else cooled
+    inks[if is_past_fumble { beat.at + 1 } else { beat.at }] = glow(order, frame) else cooled
   }
 
   if spring.fumble is some(slip) and frame is :pondering | :wilting {
@@ -76,4 +74,12 @@ fn draw_plant(edit canvas: Canvas, packet: Packet, frame: Frame, played: [Beat])
   grown.draw(edit canvas, packet.root(), inks)
 }
 
-const glow: List<Ink> = [:white_hot, :yellow_hot, :orange_hot]
+// A blow's heat fades over these inks, a frame at a time from its landing.
+const heats: List<Ink> = [:white_hot, :yellow_hot, :orange_hot]
+
+// Returns none once this beat has cooled. Every beat has, in the frames between passes.
+fn glow(beat: Int, frame: Frame) -> Ink? {
+  :playing(at, phase) = frame else return none
+  frames_since_landing = 2 * (at - beat) + Int(phase) - 1
+  heats.get(frames_since_landing)
+}

@@ -32,15 +32,19 @@ pub fn caption(packet: Packet, frame: Frame, played: [Beat]) -> Text {
     return story.answering(date)
   }
 
-  if played.any(beat => gesture.is_fill(beat)) { story.filling(date) } else { story.calling(date) }
+  // That leaves the call and the pause after it. frames_telling_of_miss has to agree with this.
+  if first_fill(played) is none { story.calling(date) } else { story.filling(date) }
 }
 
-// How many of the call's frames tell of a missed blow. That caption comes as the first fill lands,
-// and stays until the answer begins.
+// How many of the call's frames have the caption for a missed blow, which the pause after the call
+// is timed by. They're the one in which the first fill lands, and both halves of each later beat.
 pub fn frames_telling_of_miss(packet: Packet) -> Int? {
-  first_fill = try packet.drill.beats.find_where(beat => gesture.is_fill(beat))
-  2 * (packet.spring.call.size - first_fill) - 1
+  later_beats = packet.spring.call.size - 1 - try first_fill(packet.drill.beats)
+  1 + 2 * later_beats
 }
+
+// The caption for a missed blow comes as this beat lands, and stays until the answer begins.
+fn first_fill(beats: [Beat]) -> Int? { beats.find_where(beat => gesture.is_fill(beat)) }
 
 fn has_fumbled(packet: Packet, played: [Beat]) -> Bool {
   packet.spring.fumble is some(slip)
