@@ -6,7 +6,9 @@ import ./film { frames, landed }
 import ./gesture { Pose }
 import ./life { Chapter, Date }
 import ./rhythm { Phrase, Stroke }
-import ./samples { ShortPhrase, packet_on, springs_in_first_life, springs_in_two_lives }
+import ./samples {
+  ShortPhrase, packet_on, smiths_in_turn, springs_in_first_life, springs_in_two_lives,
+}
 import ./viewer { Played }
 
 // A packet of the first life.
@@ -99,7 +101,8 @@ fn hammers_alone(shown: Packet, frame: Frame) -> Canvas {
     foot = shown.root().moved(7 * side.sign, 2)
     picture = whole_hammer(pose)
     head = picture.map(line => {
-      line.char_list().map(glyph => if glyph is '▀' | '▄' | '█' { "{glyph}" } else { " " }).join("")
+      Text.from_chars(line.char_list()
+        .map(glyph => if glyph is '▀' | '▄' | '█' { glyph } else { ' ' }))
     })
 
     canvas.stamp(foot, side, picture, :brass)
@@ -178,7 +181,7 @@ test "a flower reaches the strip unless its plant is short, or a dropped fumble 
 // Fails unless the frame has this text, in this ink, from `start` on.
 fn expect_written(seen: Canvas, start: Point, text: Str, ink: Ink) {
   cells = seen.rows[start.y][start.x..start.x + text.char_count()]
-  expect cells.map(cell => "{cell.glyph}").join("") == text
+  expect Text.from_chars(cells.map(cell => cell.glyph)) == text
   expect cells.all(cell => cell.glyph == ' ' or cell.ink == ink)
 }
 
@@ -287,10 +290,6 @@ fn expected_label(album: [Packet], at: Int) -> List<Text> {
   label
 }
 
-const smiths_in_turn: List<Text> = [
-  "Maud", "Tam", "Wren", "Ivo", "Nell", "Hob", "Ada", "Kit", "Bess", "Odo", "Jill", "Ned",
-]
-
 // The panels have their own text and nothing else.
 fn expect_panels_seen(album: [Packet], at: Int, frame: Frame, seen: Canvas) {
   shown = album[at]
@@ -358,8 +357,7 @@ test "they all show for every later pair of smiths, beside a wide and low plant"
 // Frames, lines and columns are counted from 1.
 fn excerpt(first: Str, chapter: Chapter, frame: Int, line: Int, from: Int, to: Int) -> Text {
   shown = packet_for(rhythm.parse(first), chapter)
-  glyphs = draw(shown, frames(shown)[frame - 1]).lines(:plain)[line - 1].char_list()
-  glyphs[from - 1..to].map(glyph => "{glyph}").join("")
+  viewer.sheet(draw(shown, frames(shown)[frame - 1]).lines(:plain)).text(line - 1, from - 1, to)
 }
 
 test "a hammer that swings among low shoots is in front of them" {

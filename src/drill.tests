@@ -1,5 +1,6 @@
 import ./life { Chapter }
 import ./rhythm { Phrase }
+import ./viewer
 
 fn sown(drill: Drill, count: Int) -> List<Text> {
   var canvas = Canvas(name_width + furrow_width, drill.height())
@@ -7,28 +8,16 @@ fn sown(drill: Drill, count: Int) -> List<Text> {
   canvas.lines(:plain)
 }
 
-// Reads the seeds back in time order, as a person would, and fails if two share a column.
-fn read_seeds(lines: [Text]) -> Text {
-  var seeds = ""
-  for pair in lines.chunks(2) {
-    upper = pair[0].char_list()
-    lower = pair[1].char_list()
-    for column in name_width..upper.size {
-      expect upper[column] == ' ' or lower[column] == ' '
-      seed = if upper[column] == ' ' { lower[column] } else { upper[column] }
-      if seed != ' ' { seeds.push_char(seed) }
-    }
-  }
-
-  seeds
-}
-
 fn expect_every_beat_sown(first: Phrase) {
   for spring in life.line(first) {
     drill = Drill(score.of(spring))
-    seeds = read_seeds(sown(drill, drill.beats.size))
-    played = rhythm.written(spring.call + spring.answer()).replace(" ", "")
-    expect seeds.starts_with(played) and seeds.size == drill.beats.size
+    furrows = sown(drill, drill.beats.size).map(line => line.char_list())
+    expect furrows.all(furrow => not furrow.has('╌'))
+
+    seeds = viewer.seeds_in(furrows, name_width, name_width + furrow_width)
+    played = spring.call + spring.answer()
+    expect seeds.first_items(played.size).map(seed => seed.stroke) == played
+    expect seeds.size == drill.beats.size
   }
 }
 

@@ -1,5 +1,6 @@
 import ./life { Date, Mistake }
 import ./rhythm { Phrase }
+import ./viewer
 
 test "every packet is a whole rectangle inside its border" (first: Phrase) {
   for packet in packets(life.line(first)) {
@@ -27,16 +28,13 @@ test "a kept mistake gives the next packet a new name, and names its parent" (fi
   }
 }
 
-fn label_of(packet: Packet) -> List<Text> {
-  packet.blank().lines(:plain)[2..=12].map(line => {
-    "{line.char_list()[4..23].map(glyph => "{glyph}").join("").trim_end()}"
-  })
-}
-
 test "the label lists the newest five mistakes with their true years, and counts the others" {
-  made = packets(life.line(rhythm.heirloom()))
-  expect label_of(made[11])[9..] == ["! bell      yr 24", ""]
-  expect label_of(made[12]) == [
+  labels = packets(life.line(rhythm.heirloom())).map(made => {
+    made.blank().lines(:plain)[2..=12].map(line => viewer.label_in(line.char_list()))
+  })
+
+  expect labels[11][9..] == ["! bell      yr 24", ""]
+  expect labels[12] == [
     "'Twice Shy'",
     "Incudia geminata",
     "a sport of",
@@ -50,7 +48,7 @@ test "the label lists the newest five mistakes with their true years, and counts
     "and 1 older",
   ]
 
-  last = label_of(made[110])
+  last = labels[110]
   expect last[5..10].map(line => line[12..]) == ["yr 271", "yr 273", "yr 279", "yr 287", "yr 294"]
   expect last[10] == "and 45 older"
 }

@@ -63,14 +63,12 @@ fn figure(date: Date, player: Player) -> List<Text> {
   rows = picture(date, none).lines()[2..].map(line => line.char_list())
   var turned = Canvas(5, rows.size)
   if player == :master {
-    turned.stamp(Point { x: 4, y: 5 }, :left, rows.map(row => joined(row[1..6])), :iron)
+    turned.stamp(Point { x: 4, y: 5 }, :left, rows.map(row => Text.from_chars(row[1..6])), :iron)
     return turned.lines(:plain)
   }
 
-  rows.map(row => joined(row[35..40]))
+  rows.map(row => Text.from_chars(row[35..40]))
 }
-
-fn joined(glyphs: [Char]) -> Text { glyphs.map(glyph => "{glyph}").join("") }
 
 test "the two at the anvil never look alike, even by their hair alone" {
   date = each(life.dates)

@@ -38,9 +38,7 @@ pub fn sheets(printed: Str) -> List<Sheet> {
 }
 
 pub fn Sheet.text(self, row: Int, from: Int, until: Int) -> Text {
-  var text = ""
-  for glyph in @rows[row][from..until] { text.push_char(glyph) }
-  text
+  Text.from_chars(@rows[row][from..until])
 }
 
 pub fn Sheet.year(self) -> Int? {
@@ -79,13 +77,16 @@ pub fn Sheet.landings(self) -> List<Played> {
   found
 }
 
-// The seeds in the drill, from left to right and then in the next pair of furrows.
-pub fn Sheet.seeds(self) -> List<Played> {
+pub fn Sheet.seeds(self) -> List<Played> { seeds_in(@rows[@anvil + 4..@rows.size - 2], 8, 77) }
+
+// The seeds in these columns of a drill, from left to right and then in the next pair of furrows.
+// It fails if two share a column.
+pub fn seeds_in(furrows: [List<Char>], from: Int, until: Int) -> List<Played> {
   var found = List<Played>()
-  for top in @anvil + 4..@rows.size - 2 by 2 {
-    for column in 8..77 {
-      upper = @rows[top][column]
-      lower = @rows[top + 1][column]
+  for top in 0..furrows.size by 2 {
+    for column in from..until {
+      upper = furrows[top][column]
+      lower = furrows[top + 1][column]
       if upper == lower and upper is ' ' | '╌' { continue }
 
       expect upper == ' ' or lower == ' '
@@ -129,7 +130,8 @@ pub fn Sheet.calyx(self) -> Int {
 }
 
 // The label is on the left, and the advice on the right.
-pub fn Sheet.label(self, row: Int) -> Text { @text(row, 4, 23).trim_end() }
+pub fn label_in(row: [Char]) -> Text { Text.from_chars(row[4..23]).trim_end() }
+pub fn Sheet.label(self, row: Int) -> Text { label_in(@rows[row]) }
 pub fn Sheet.advice(self, row: Int) -> Text { @text(row, 56, 75).trim_end() }
 
 // The color that a terminal gives each cell of a printed line.

@@ -36,13 +36,8 @@ type Columns = Int where 79 <= it <= 130
 fn row_by_row(text: Str, columns: Int) -> Text {
   var rows = ""
   for line in text.lines() {
-    var row = ""
-    for at, glyph in line.char_list() {
-      if at > 0 and at % columns == 0 { rows.add("{replace(edit row, "").trim_end()}\n") }
-      row.push_char(glyph)
-    }
-
-    rows.add("{row.trim_end()}\n")
+    if line == "" { rows.add("\n") }
+    for row in line.char_list().chunks(columns) { rows.add("{Text.from_chars(row).trim_end()}\n") }
   }
 
   rows
