@@ -344,12 +344,12 @@ test "every frame shows both faces, the word for what landed, and the panels" (
   expect_nothing_hidden(first, date)
 }
 
-test "they all show beside the widest and lowest plants, in every spring" {
+test "faces, words and panels show beside the widest and lowest plants, all through a life" {
   first = rhythm.parse(each("o o O .", "!:*v~?^&.o*!*!*!*!"))
   expect_nothing_hidden(first, each(life.dates[..springs_in_first_life]))
 }
 
-test "they all show for every later pair of smiths, beside a wide and low plant" {
+test "faces, words and panels show for every later pair of smiths, beside a wide and low plant" {
   chapter = each(Chapter.growth_spurt, Chapter.last_together, Chapter.newcomer)
   expect_nothing_hidden(rhythm.parse("o o O ."), Date { life: each(2..=10), chapter })
 }
@@ -429,7 +429,7 @@ test "each part of the plant appears as its beat lands, whoever plays it" (
   expect called == spring.call.size and is_fumbled == (spring.fumble is not none)
 }
 
-test "a fumble that she doesn't like sprouts, and then drops off" (first: ShortPhrase) {
+test "a fumble that Maud doesn't like sprouts, and then drops off" (first: ShortPhrase) {
   quarrel = packet_for(first, :quarrel)
   expect printed_plant(quarrel, :pondering) != printed_plant(quarrel, :breathing)
   expect printed_plant(quarrel, :finished) == printed_plant(packet_for(first, :stubble), :finished)

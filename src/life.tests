@@ -68,7 +68,7 @@ test "the newcomer is taught the first rhythm and every kept mistake" (first: Ph
   }
 }
 
-test "no mistake is made twice, and only some are kept" (first: Phrase) {
+test "no kind of fumble is made twice in a life, and only some are kept" (first: Phrase) {
   whole = line(first)
   for past in 0..10 {
     springs = whole[11 * past..=11 * past + 11]

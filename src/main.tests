@@ -4,7 +4,8 @@ import server/scenarios { CommandResult, run_command }
 // Runs a scene on a simulated machine that has the program installed.
 pub fn with_tool(scene: fn()) { scenarios.run(main, autostart: false, scene) }
 
-test "help is still given, and a mistyped option is still called one" with scenarios {
+test "help is given even after a rhythm's dashes, and a mistyped option is called one"
+    with scenarios {
   with_tool(() => {
     help = run_command(each("--help", "-h", "X -- x --help"))
     expect help.exit_code == 0 and help.stdout.starts_with("usage: anvil ")

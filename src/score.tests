@@ -2,7 +2,7 @@ import ./rhythm { Phrase }
 
 fn filled(spring: Spring) -> List<Beat> { call(spring).filter(beat => beat.player == :apprentice) }
 
-test "she misses nothing until the seventeenth spring, and more as she ages" (first: Phrase) {
+test "a master misses nothing until year 17 of a life, and more with age" (first: Phrase) {
   var last_count = 0
   for spring in life.line(first) {
     count = filled(spring).size
@@ -17,9 +17,7 @@ test "she misses nothing until the seventeenth spring, and more as she ages" (fi
   }
 }
 
-test "she loses her own blows before his, and the last one left is his first mistake" (
-  first: Phrase,
-) {
+test "a master loses the apprentice's mistakes last, and never the first of them" (first: Phrase) {
   // For each beat of the call, the year of this life when it was the apprentice's mistake, or none
   // if the master has always had it.
   var years = List<Int?>.filled(first.size, none)
@@ -39,7 +37,7 @@ test "she loses her own blows before his, and the last one left is his first mis
   }
 }
 
-test "her last blow is his mistake, even if the first rhythm had the same stroke" {
+test "Maud's last blow is Tam's mistake, even if the first rhythm had the same stroke" {
   // This is the smith's own phrase in spring 2. His first mistake is another `v`, at the end.
   springs = life.line(rhythm.parse("O o o O . v O o . O"))
   expect rhythm.written(springs[1].call) == "O o o O . v O o . O v"

@@ -50,7 +50,7 @@ test "a heavy stroke, a light one and a rest can be told from the lift alone" {
   expect Set.of(lifts).size == 3
 }
 
-test "he grows a beard, and takes her place" {
+test "Tam grows a beard, and takes Maud's place" {
   expect not picture(in_first_life(:arrival), none).contains("WWW")
   expect picture(in_first_life(:first_miss), none).contains("WWW")
   expect people.playing(in_first_life(:last_together), :apprentice)

@@ -82,7 +82,8 @@ test "with --compact, the smith's own life plays in place in 23 rows" with scena
   })
 }
 
-test "it scrolls in 22 rows, with --scroll, or without --compact" with scenarios {
+test "the smith's own life scrolls in 22 rows, and in 23 with --scroll or without --compact"
+    with scenarios {
   with_tool(() => {
     (options, rows, height) =
       each(("--compact", 22, 22), ("--compact --scroll", 23, 22), ("", 23, 23))

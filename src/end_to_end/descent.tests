@@ -77,7 +77,8 @@ test "each printed packet has all of the last one's plant, and a kept mistake mo
   with_tool(() => expect_descent(first))
 }
 
-test "so do those of bare stems, full joints and runners" with scenarios {
+test "packets of bare stems, full joints and runners have all of the last one's plant"
+    with scenarios {
   with_tool(() => {
     joint = "o".repeat(each(0, 1, 5, 6, 7, 12))
     expect_descent(rhythm.parse(each("{joint}O", "O{joint}", "{joint}OO{joint}O{joint}")))

@@ -42,7 +42,7 @@ test "a span with no packet is refused before a rhythm is asked for" with scenar
   })
 }
 
-test "so is any other form, with the option's limits" with scenarios {
+test "a span of any other form than 24 or 5-61 is refused with the option's limits" with scenarios {
   with_tool(() => {
     springs = each(
       "302",

@@ -91,7 +91,7 @@ fn time_frames(arguments: Str) -> List<Held> {
   held
 }
 
-test "the caption for her first missed beat stays for six beats, though it's the call's last"
+test "the caption for Maud's first missed beat stays for six beats, though it's the call's last"
     with scenarios {
   with_tool(() => {
     held = time_frames("--springs 17 .O..oo")
@@ -138,7 +138,8 @@ test "a missed blow's caption stays for six beats in any spring, and only the pa
   with_tool(() => expect_time_to_read(first, date))
 }
 
-test "so it does in the shortest rhythms, in every year when blows are missed" with scenarios {
+test "a missed blow's caption stays for six beats in the shortest rhythms, in every such year"
+    with scenarios {
   with_tool(() => {
     chapter: life.Chapter = each(:first_miss, :spectacles, :gift, :sitting_down, :last_together)
     expect_time_to_read(rhythm.parse(each("O", "..o", "o..")), life.Date { life: 1, chapter })

@@ -28,11 +28,11 @@ fn expect_warning_readable(arguments: Str, columns: Int, rows: Int) {
   tty.program.signal(:kill)
 }
 
-test "that warning can still be read two seconds later" with scenarios {
+test "the warning of a narrow window can still be read two seconds later" with scenarios {
   with_tool(() => expect_warning_readable("", 70, 24))
 }
 
-test "it can be read in narrow windows of many sizes, however the packets are played"
+test "the warning of a narrow window can be read at many sizes, however the packets are played"
     with scenarios {
   with_tool(() => {
     arguments = each("", "--packets", "--scroll", "--tempo 6000")
@@ -68,7 +68,7 @@ test "a window that's too short is pointed out once, and then every frame scroll
   })
 }
 
-test "the warning gives the span's tallest packet, and only comes where that could play in place"
+test "a short window is told the span's tallest packet, but only where that could play in place"
     with scenarios {
   with_tool(() => {
     too_narrow = "anvil: a packet is 79 columns wide, so widen this window\n"
@@ -92,7 +92,7 @@ test "the warning gives the span's tallest packet, and only comes where that cou
   })
 }
 
-test "a pipe gets no such warning and no wait, even from a short window" with scenarios {
+test "a pipe gets no warning and no wait, even from a short window" with scenarios {
   with_tool(() => {
     tty = Tty("--color X..X..X...X.X...", pipes_output: true)
     expect tty.program.wait_for_exit(1s) == 0 and tty.output() == ""
