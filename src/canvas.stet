@@ -2,8 +2,10 @@
 import colors
 import extra/tui
 
-// `number` is one of the terminal's 256 indexed colors.
-pub table Ink | number: u8 | is_bold: Bool {
+// `number` is one of the terminal's 256 indexed colors. With only 16, an ink is shown as the
+// nearest of them, unless it has a `fallback`. Pink's nearest is red, as coral's is, so a pink
+// flower has an ink of its own that can be told from coral.
+pub table Ink | number: u8 | is_bold: Bool | fallback: u8? = none {
   white_hot   | 231        | true
   yellow_hot  | 227        | true
   orange_hot  | 208        | true
@@ -13,8 +15,8 @@ pub table Ink | number: u8 | is_bold: Bool {
   moss        | 65         | false
   blued       | 74         | false
   gold        | 220        | true
-  rose        | 211        | true
-  peony       | 211        | true
+  pink        | 211        | true
+  petal_pink  | 211        | true          | bright_magenta
   violet      | 141        | true
   sky         | 117        | true
   coral       | 209        | true
@@ -33,10 +35,8 @@ const soot: u8 = 233
 
 const bright_magenta: u8 = 13
 
-// With 16 colors, an ink is shown as the nearest of them. For rose that's red, as it is for coral,
-// so a flower has peony instead, which is the same pink but falls back on magenta.
 fn Ink.style(self, palette: colors.ColorSupport) -> tui.Style {
-  number = if self == :peony and palette == :ansi16 { bright_magenta } else { @number }
+  number = if palette == :ansi16 { @fallback else @number } else { @number }
   tui.Style { color: :numbered(number), background: :numbered(soot), bold: @is_bold }
 }
 

@@ -12,7 +12,7 @@ pub data Flower { family: Family, fullness: Fullness, ink: Ink }
 pub const height = 4
 
 // Neighbors are near in hue, so that a line's color drifts.
-const hues: List<Ink> = [:gold, :coral, :peony, :violet, :sky, :mint]
+const hues: List<Ink> = [:gold, :coral, :petal_pink, :violet, :sky, :mint]
 
 pub fn of(phrase: Phrase) -> Flower uses nothing {
   plain = phrase.filter(stroke => not stroke.is_odd)

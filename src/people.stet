@@ -11,7 +11,7 @@ pub table Person | title: Str | sex: Sex | clothes: Ink | hair_ink: Ink {
   tam            | "Tam"      | :man     | :leather     | :ember
   wren           | "Wren"     | :woman   | :mint        | :gold
   ivo            | "Ivo"      | :man     | :blued       | :brass
-  nell           | "Nell"     | :woman   | :rose        | :red_hot
+  nell           | "Nell"     | :woman   | :pink        | :red_hot
   hob            | "Hob"      | :man     | :moss        | :leather
   ada            | "Ada"      | :woman   | :sky         | :ember
   kit            | "Kit"      | :man     | :coral       | :gold

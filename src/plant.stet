@@ -140,7 +140,7 @@ pub table temper(stroke: Stroke) -> Ink {
   :skid     => :sky
   :backward => :brass
   :thumb    => :mint
-  :daydream => :rose
+  :daydream => :pink
 }
 
 // `inks` has an ink for each part, or none for one that hasn't grown yet.
