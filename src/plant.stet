@@ -18,9 +18,6 @@ pub const shoots_per_joint = 6
 const shoot_width = 5
 const shoot_height = 2
 
-// How many columns a plant can spread on each side of its stem.
-pub const spread = shoot_width * shoots_per_joint / 2
-
 // Where a plant is growing: the height of its last joint, how many shoots that has, and the side
 // that its first shoot takes.
 pub spec data Tip { joint: Int, shoots: Int, first_side: Side }

@@ -1,5 +1,8 @@
 import ./rhythm
 
+// How many columns a plant can spread on each side of its stem.
+const spread = shoot_width * shoots_per_joint / 2
+
 fn picture(phrase: Phrase) -> List<Text> {
   plant = grow(phrase)
   var canvas = Canvas(2 * spread + 1, plant.height())
