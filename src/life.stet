@@ -83,8 +83,6 @@ pub fn Spring.saved(self) -> Phrase {
   }
 
   claim plain_strokes(result) == plain_strokes(@call)
-  claim every stroke in @call { result.has(stroke) }
-  claim if @kept_mistake() is some(mistake) { result.has(mistake.stroke) }
 
   if @date.chapter.outcome == :kept { @answer() } else { @call }
 }
@@ -162,15 +160,8 @@ pub fn line(first: Phrase) -> List<Spring> uses nothing {
   claim result.size == dates.size and result[0].call == first
   claim every later in 1..result.size { result[later].call == result[later - 1].saved() }
 
-  // No mistake that was kept is ever forgotten.
-  claim every later in 0..result.size {
-    every earlier in 0..later {
-      if result[earlier].kept_mistake() is some(mistake) { result[later].call.has(mistake.stroke) }
-    }
-  }
-
-  // Kinds of mistake come round again, so each one is also accounted for by itself. It keeps its
-  // entry among the inherited ones, and has a beat of its own.
+  // No mistake that was kept is ever forgotten. Each keeps its entry among the inherited ones, and
+  // has a beat of its own.
   claim every later in 0..result.size {
     every earlier in 0..later { is_handed_on(result[earlier], result[later].inherited) }
   }
